@@ -1,0 +1,20 @@
+# Notes
+
+## Open questions about the spec
+- **A member who answers both ways.** The spec only says that a repeated reply counts once. Letting
+  the later answer win could undo a verdict, so the first one stands, and the second is refused with
+  a failure that the caller can report.
+- **Does "who can still matter" have a budget?** The spec gives it none, but with weights or repeated
+  members an exact answer can take exponential time. So it takes a budget too. If that runs out, the
+  answer says so, and puts apart the members that it couldn't decide.
+
+## Rules that must always hold
+1. A vote has passed just when the members who said yes satisfy the rule, and has failed just when no
+   replies from the others could make it pass.
+2. Once I'm told passed or failed, no later reply changes that.
+3. A member who replies again is still counted once.
+4. I'm never told to stop waiting for a member whose reply could change the outcome.
+5. Two groups that I'm shown as a counterexample share no member, and each satisfies its rule.
+6. A group that I'm shown as blocking does block, and needs every one of its members to do so.
+7. A check that didn't finish says so. I'm never told that two rules always overlap, or that a list
+   of blocking groups is complete, when it isn't so.
