@@ -1,0 +1,60 @@
+// A slow, plain model of the spec, which tries every group. It has its own kind of rule, and only
+// calls the package to build the real rule to compare with.
+import quorum
+import random
+
+// Few enough that every group can be tried, and that random rules often repeat a member.
+pub const names: List<Text> = ["a", "b", "c", "d", "e", "f", "g"]
+
+// A group has one bit for each of the names.
+pub const everyone = 127
+
+pub type Model = one(Int) | some_of(Int, List<(Int, Model)>)
+
+pub fn Model.accepts(self, group: Int) -> Bool {
+  match self {
+    :one(at) => group & (1 << at) != 0
+    :some_of(need, parts) => {
+      var weight_won = 0
+      for (weight, inner) in parts {
+        if inner.accepts(group) { weight_won += weight }
+      }
+
+      weight_won >= need
+    }
+  }
+}
+
+pub fn Model.rule(self) -> quorum.Rule fails quorum.RuleError {
+  match self {
+    :one(at) => quorum.member(names[at])
+    :some_of(need, parts) => {
+      quorum.weighted(need, parts.map(((weight, inner)) => inner.rule().weighing(weight)))
+    }
+  }
+}
+
+// Half of the thresholds are near a majority, where overlaps are closest to call.
+pub fn random_model(edit rng: random.Rng, levels: Int = 3) -> Model {
+  if levels == 0 { return :one(rng.below(names.size)) }
+  heaviest = [1, 3, 20][rng.below(3)]
+  var parts = List<(Int, Model)>(), total = 0
+  for at in 0..1 + rng.below(5) {
+    weight = if at > 0 and rng.below(10) == 0 { 0 } else { 1 + rng.below(heaviest) }
+    inner_levels = rng.below(levels)
+    parts.push((weight, random_model(edit rng, inner_levels)))
+    total += weight
+  }
+
+  need = if rng.below(2) == 0 { total / 2 + rng.below(2) } else { 1 + rng.below(total) }
+  :some_of(max(need, 1), parts)
+}
+
+pub fn names_in(group: Int) -> Set<Text> {
+  var found = Set<Text>()
+  for at, name in names {
+    if group & (1 << at) != 0 { found.add(name) }
+  }
+
+  found
+}

@@ -1,0 +1,75 @@
+import quorum { Rule, all_of, any_of, at_least, majority, member, members, weighted }
+import random
+import ./model
+
+fn accepts(rule: Rule, names: [Text]) -> Bool { rule.is_satisfied_by(Set.of(names)) }
+
+test "a tie isn't a majority" {
+  four = majority(members(["a", "b", "c", "d"]))
+  expect accepts(four, ["a", "b", "d"]) and not accepts(four, ["a", "b"])
+
+  uneven = quorum.weighted_majority([
+    member("a").weighing(3),
+    member("b").weighing(2),
+    member("c").weighing(1),
+  ])
+
+  expect accepts(uneven, ["a", "c"])
+  expect not accepts(uneven, ["a"]) and not accepts(uneven, ["b", "c"])
+}
+
+test "a member counts in every place where it appears" {
+  joint = all_of([majority(members(["a", "b", "c"])), majority(members(["b", "c", "d"]))])
+  expect accepts(joint, ["b", "c"]) and not accepts(joint, ["a", "b"])
+  expect joint.members().keys() == ["a", "b", "c", "d"]
+  expect accepts(majority(members(["a", "a", "b"])), ["a"])
+}
+
+test "names are compared exactly, and strangers add nothing" {
+  rule = any_of(members(["a", "b"]))
+  expect accepts(rule, ["b", "z"]) and not accepts(rule, ["A", "a ", ""])
+}
+
+test "a rule that would always pass, or never could, is refused" {
+  expect all_of([]) fails :needs_nobody(0)
+  expect at_least(-1, members(["a"])) fails :needs_nobody(-1)
+  expect any_of([]) fails :out_of_reach(quorum.Shortfall { need: 1, total: 0 })
+  expect majority([]) fails :out_of_reach(_)
+  expect at_least(3, members(["a", "b"])) fails :out_of_reach(quorum.Shortfall {
+    need: 3,
+    total: 2,
+  })
+
+  expect quorum.weighted_majority([member("a").weighing(0)]) fails :out_of_reach(_)
+}
+
+test "weights run from 0 to a total of the largest Int" {
+  most = Int.max_value()
+  rule = weighted(most, [
+    member("a").weighing(most - 1),
+    member("b").weighing(1),
+    member("c").weighing(0),
+  ])
+  expect accepts(rule, ["a", "b"]) and not accepts(rule, ["a", "c"])
+  expect weighted(1, [
+    member("a").weighing(most),
+    member("b").weighing(1),
+  ]) fails :total_weight_overflows
+  expect weighted(1, [member("a").weighing(2), member("b").weighing(-1)]) fails :negative_weight(-1)
+}
+
+test "thresholds nest up to the limit, and no further" {
+  var rule = member("a")
+  for _ in 0..quorum.max_nesting { rule = weighted(1, [rule.weighing(1)]) }
+  expect accepts(rule, ["a"])
+  expect any_of([member("b"), rule]) fails :too_deep
+}
+
+test "a rule accepts the same groups as the model" (seed: u64) {
+  var rng = random.new(seed)
+  plain = model.random_model(edit rng)
+  rule = plain.rule()
+  for group in 0..=model.everyone {
+    expect rule.is_satisfied_by(model.names_in(group)) == plain.accepts(group)
+  }
+}
