@@ -2,11 +2,16 @@
 
 pub module
 
+part tally
+
 // Rules are walked by recursion, so this keeps a generated one from overflowing the stack.
 pub const max_nesting = 1_000
 
 // Says which groups of members are enough. Everyone together satisfies a rule, and nobody doesn't.
 pub type Rule { shape: Shape, nesting: Size }
+  claim if @shape is :threshold(_, parts) {
+    every part in parts { part.weight >= 0 }
+  }
 
 // A threshold is met when the parts that are satisfied weigh at least its number.
 type Shape = member(Text) | threshold(Int, List<Part>)
@@ -47,6 +52,27 @@ pub spec fn satisfies(group: Set<Text>, rule: Rule) -> Bool {
 
 pub spec fn weight_won(group: Set<Text>, parts: [Part]) -> Int {
   parts.sum(part => if satisfies(group, part.rule) { part.weight } else { 0 })
+}
+
+pub spec fn appears_in(name: Str, rule: Rule) -> Bool {
+  match rule.shape {
+    :member(other) => other == name
+    :threshold(_, parts) => any part in parts { appears_in(name, part.rule) }
+  }
+}
+
+// More agreement never hurts, and only the rule's own members count.
+pub proof fn larger_group_satisfies(rule: Rule, small: Set<Text>, large: Set<Text>) {
+  require every name in small { large.has(name) or not appears_in(name, rule) }
+  claim if satisfies(small, rule) { satisfies(large, rule) }
+
+  if rule.shape is :threshold(_, parts) {
+    prove every part in parts {
+      if satisfies(small, part.rule) { satisfies(large, part.rule) }
+    } by {
+      larger_group_satisfies(part.rule, small, large)
+    }
+  }
 }
 
 // A rule that one member satisfies. The same name is the same member, wherever it appears.
@@ -167,12 +193,18 @@ pub fn Rule.is_satisfied_by(self, group: Set<Text>) -> Bool {
 
 // Everyone that the rule names, in the order that they first appear.
 pub fn Rule.members(self) -> Set<Text> {
+  claim every name: Text { result.has(name) == appears_in(name, self) }
+
   var names = Set<Text>()
   @add_members(edit names)
   names
 }
 
 fn Rule.add_members(self, edit names: Set<Text>) {
+  claim every name: Text {
+    names.has(name) == ((old names).has(name) or appears_in(name, self))
+  }
+
   match @shape {
     :member(name) => names.add(name)
     :threshold(_, parts) => for part in parts { part.rule.add_members(edit names) }

@@ -58,3 +58,29 @@ pub fn names_in(group: Int) -> Set<Text> {
 
   found
 }
+
+// The replies so far, as two groups.
+pub data Replies { yes: Int = 0, no: Int = 0 }
+
+// Every group that could end up being the one that said yes.
+pub fn Replies.endings(self) -> List<Int> {
+  var found = List<Int>()
+  for group in 0..=everyone {
+    if group & @yes == @yes and group & @no == 0 { found.push(group) }
+  }
+
+  found
+}
+
+pub fn Model.verdict(self, replies: Replies) -> quorum.Verdict {
+  endings = replies.endings()
+  passes = endings.count(group => @accepts(group))
+  if passes == endings.size { :passed } else if passes == 0 { :failed } else { :open }
+}
+
+pub fn Model.has_member(self, at: Int) -> Bool {
+  match self {
+    :one(other) => other == at
+    :some_of(_, parts) => parts.any(((_, inner)) => inner.has_member(at))
+  }
+}

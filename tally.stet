@@ -1,0 +1,108 @@
+// Counts the replies to one vote.
+
+part of quorum
+
+pub type Reply = yes | no
+pub type Verdict = passed | failed | open
+pub type ReplyError = unknown_member(Text) | changed_reply(Text)
+
+ReplyError is Shown {
+  fn text(self) -> Text {
+    match self {
+      :unknown_member(name) => "{name} isn't a member of the rule"
+      :changed_reply(name) => "{name} has already given the opposite reply, which stands"
+    }
+  }
+}
+
+// The members in favor are the worst that the vote can end with, and those not against are the
+// best.
+pub type Tally {
+  pub readonly rule: Rule,
+  members: Set<Text>,
+  in_favor: Set<Text>,
+  not_against: Set<Text>,
+}
+  claim every name: Text { @members.has(name) == appears_in(name, @rule) }
+  claim every name in @in_favor { @not_against.has(name) }
+  claim every name in @not_against { @members.has(name) }
+
+// Whether the vote could end with a yes from this group, and a no from all the other members.
+pub spec fn Tally.could_end_with(self, group: Set<Text>) -> Bool {
+  every name: Text {
+    if @reply_of(name) is some(reply) { group.has(name) == (reply == :yes) }
+  }
+}
+
+pub fn Tally.new(take rule: Rule) -> Tally {
+  claim result.rule == old rule
+  claim every name: Text { result.reply_of(name) is none }
+
+  names = rule.members()
+  Tally { rule, members: names, in_favor: Set(), not_against: names }
+}
+
+// Records a member's reply. Repeating it does nothing, and changing it is refused, since that could
+// undo a verdict. A reply is still recorded after the vote has been decided.
+pub fn Tally.record(edit self, name: Str, reply: Reply) fails ReplyError {
+  spec earlier = (old self).reply_of(name)
+
+  claim fails == (not appears_in(name, @rule) or (earlier is some(first) and first != reply))
+  claim if succeeds { @reply_of(name) == reply }
+  claim every other: Text {
+    other == name or @reply_of(other) == (old self).reply_of(other)
+  }
+
+  claim @rule == old @rule
+
+  // Nobody is counted twice, and a verdict is final.
+  claim if fails or earlier is not none { identical(self, old self) }
+  claim if (old self).verdict() != :open { @verdict() == (old self).verdict() }
+
+  if not @members.has(name) { fail :unknown_member(name) }
+  if @reply_of(name) is some(first) {
+    if first != reply { fail :changed_reply(name) }
+    return
+  }
+
+  match reply {
+    :yes => @in_favor.add(name)
+    :no => @not_against.swap_remove(name)
+  }
+
+  proof larger_group_satisfies(@rule, old @in_favor, @in_favor)
+  proof larger_group_satisfies(@rule, @not_against, old @not_against)
+  proof larger_group_satisfies(@rule, @in_favor, @not_against)
+}
+
+// Returns none for a member who hasn't replied, and for a stranger.
+pub fn Tally.reply_of(self, name: Str) -> Reply? {
+  if @in_favor.has(name) { return :yes }
+  if @members.has(name) and not @not_against.has(name) { return :no }
+  none
+}
+
+// Decides as early as the replies allow. It takes time in proportion to the size of the rule.
+pub fn Tally.verdict(self) -> Verdict {
+  claim (result == :passed) == every group: Set<Text> {
+    if @could_end_with(group) { satisfies(group, @rule) }
+  }
+
+  claim (result == :failed) == every group: Set<Text> {
+    if @could_end_with(group) { not satisfies(group, @rule) }
+  }
+
+  prove @could_end_with(@in_favor) and @could_end_with(@not_against)
+  prove every group: Set<Text> {
+    if @could_end_with(group) {
+      (if satisfies(@in_favor, @rule) { satisfies(group, @rule) })
+        and (if satisfies(group, @rule) { satisfies(@not_against, @rule) })
+    }
+  } by {
+    larger_group_satisfies(@rule, @in_favor, group)
+    larger_group_satisfies(@rule, group, @not_against)
+  }
+
+  if @rule.is_satisfied_by(@in_favor) { return :passed }
+  if @rule.is_satisfied_by(@not_against) { :open } else { :failed }
+}

@@ -1,0 +1,77 @@
+import quorum { Reply, Tally, all_of, majority, members }
+import random
+import ./model
+
+fn three() -> Tally { Tally(majority(members(["a", "b", "c"]))) }
+
+test "a vote is decided as soon as the rest can't change it" {
+  reply = each(Reply.all)
+  var tally = three()
+  expect tally.verdict() == :open
+  tally.record("a", reply)
+  expect tally.verdict() == :open
+  tally.record("c", reply)
+  expect tally.verdict() == if reply == :yes { :passed } else { :failed }
+}
+
+test "a tie fails" {
+  var tally = Tally(majority(members(["a", "b", "c", "d"])))
+  tally.record("a", :no)
+  tally.record("b", :no)
+  expect tally.verdict() == :failed
+}
+
+test "a repeated reply counts once" {
+  reply = each(Reply.all)
+  var tally = three()
+  for _ in 0..3 { tally.record("a", reply) }
+  expect tally.verdict() == :open and tally.reply_of("a") == reply
+}
+
+test "a changed reply is refused, and the verdict stands" {
+  var tally = three()
+  tally.record("a", :yes)
+  tally.record("b", :yes)
+  expect tally.record("a", :no) fails :changed_reply("a")
+  tally.record("c", :no)
+  expect tally.record("c", :yes) fails :changed_reply("c")
+  expect tally.verdict() == :passed and tally.reply_of("a") == :yes and tally.reply_of("c") == :no
+}
+
+test "a stranger's reply is refused" {
+  var tally = three()
+  expect tally.record("z", each(Reply.all)) fails :unknown_member("z")
+  expect tally.reply_of("z") is none
+}
+
+test "one reply counts in each of its member's places" {
+  joint = all_of([majority(members(["a", "b", "c"])), majority(members(["b", "c", "d"]))])
+  var tally = Tally(joint)
+  tally.record("b", :yes)
+  tally.record("c", :yes)
+  expect tally.verdict() == :passed
+}
+
+test "the verdict follows the model through repeated, changed and stray replies" (seed: u64) {
+  var rng = random.new(seed), replies = model.Replies {}
+  plain = model.random_model(edit rng)
+  var tally = Tally(plain.rule())
+  for _ in 0..20 {
+    at = rng.below(model.names.size)
+    name = model.names[at]
+    reply = Reply.all[rng.below(2)]
+    opposite = if reply == :yes { replies.no } else { replies.yes }
+    before = tally.verdict()
+    if not plain.has_member(at) {
+      expect tally.record(name, reply) fails :unknown_member(_)
+    } else if opposite & (1 << at) != 0 {
+      expect tally.record(name, reply) fails :changed_reply(_)
+    } else {
+      tally.record(name, reply)
+      if reply == :yes { replies.yes |= 1 << at } else { replies.no |= 1 << at }
+    }
+
+    expect tally.verdict() == plain.verdict(replies)
+    expect before == :open or tally.verdict() == before
+  }
+}
