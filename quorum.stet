@@ -2,7 +2,9 @@
 
 pub module
 
-part tally
+import ./engine/formula { Formula, Term, gate, holds, score }
+
+part tally, encoding
 
 // Rules are walked by recursion, so this keeps a generated one from overflowing the stack.
 pub const max_nesting = 1_000

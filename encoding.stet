@@ -1,0 +1,56 @@
+// Turns a vote in progress into a formula, for the searches.
+
+part of quorum
+
+// Which of the numbered members are on one side, when just this group says yes.
+spec fn votes_for(side: Reply, group: Set<Text>, numbered: Set<Text>) -> [Bool] {
+  numbered.keys().map(name => group.has(name) == (side == :yes))
+}
+
+// Says which of the members who have yet to reply can win the vote for one side, by passing it or
+// by blocking it. A member's number is its position in `numbered`, which has to have them all.
+fn Tally.formula_for(self, side: Reply, numbered: Set<Text>) -> Formula {
+  claim every group: Set<Text> {
+    if @could_end_with(group) {
+      holds(result, votes_for(side, group, numbered)) == (satisfies(group, @rule) == (side == :yes))
+    }
+  }
+
+  @encode(@rule, side, numbered)
+}
+
+fn Tally.encode(self, rule: Rule, side: Reply, numbered: Set<Text>) -> Formula {
+  claim every group: Set<Text> {
+    if @could_end_with(group) {
+      holds(result, votes_for(side, group, numbered)) == (satisfies(group, rule) == (side == :yes))
+    }
+  }
+
+  match rule.shape {
+    :member(name) => {
+      if @reply_of(name) is some(reply) { return :settled(reply == side) }
+      :member(numbered.position(name) else panic("every member has a number"))
+    }
+    :threshold(need, parts) => {
+      var terms = List<Term>(), total = 0
+      for at, part in parts {
+        invariant total == parts[..at].sum(each => each.weight)
+        invariant every group: Set<Text> {
+          if @could_end_with(group) {
+            won = weight_won(group, parts[..at])
+            score(terms, votes_for(side, group, numbered))
+              == if side == :yes { won } else { total - won }
+          }
+        }
+
+        terms.push(Term { weight: part.weight, formula: @encode(part.rule, side, numbered) })
+        total += part.weight
+      }
+
+      terms.sort_by(term => term.formula.first_member() else -1)
+
+      // To block a threshold is to take away more weight than it can spare.
+      gate(if side == :yes { need } else { total - need + 1 }, terms)
+    }
+  }
+}

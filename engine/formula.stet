@@ -1,0 +1,91 @@
+// The form of a rule that the searches work on. Members are numbers, and whatever has been decided
+// is folded away, so that two ways of reaching the same position give equal formulas.
+
+pub type Weight = Int where it >= 0
+
+// Only a whole formula is ever settled. Any other holds with everyone's vote, and not with
+// nobody's.
+pub type Formula = settled(Bool) | member(Int) | gate(Int, List<Term>)
+
+pub data Term { weight: Weight, formula: Formula }
+
+// Votes are listed by member.
+pub spec fn has_vote(votes: [Bool], member: Int) -> Bool {
+  0 <= member < votes.size and votes[member]
+}
+
+pub spec fn holds(formula: Formula, votes: [Bool]) -> Bool {
+  match formula {
+    :settled(value) => value
+    :member(member) => has_vote(votes, member)
+    :gate(need, terms) => {
+      terms.sum(term => if holds(term.formula, votes) { term.weight } else { 0 }) >= need
+    }
+  }
+}
+
+pub spec fn score(terms: [Term], votes: [Bool]) -> Int {
+  terms.sum(term => if holds(term.formula, votes) { term.weight } else { 0 })
+}
+
+// Makes a gate, without the terms that are settled or weigh nothing.
+pub fn gate(need: Int, take terms: List<Term>) -> Formula {
+  claim every votes: [Bool] { holds(result, votes) == (score(old terms, votes) >= need) }
+
+  still_needed =
+    need - terms.sum(term => if term.formula is :settled(true) { term.weight } else { 0 })
+  terms.retain(term => term.weight > 0 and term.formula is not :settled(_))
+  if still_needed <= 0 { return :settled(true) }
+  if still_needed > terms.sum(term => term.weight) { return :settled(false) }
+  :gate(still_needed, terms)
+}
+
+// What's left of the formula once one member's vote is known.
+pub fn Formula.given(self, member: Int, vote: Bool) -> Formula {
+  claim every votes: [Bool] {
+    if has_vote(votes, member) == vote { holds(result, votes) == holds(self, votes) }
+  }
+
+  match self {
+    :member(other) if other == member => :settled(vote)
+    :member(_) | :settled(_) => self
+    :gate(need, terms) => {
+      var rest = List<Term>()
+      rest.reserve(terms.size)
+      for at, term in terms {
+        invariant every votes: [Bool] {
+          if has_vote(votes, member) == vote { score(rest, votes) == score(terms[..at], votes) }
+        }
+
+        rest.push(Term { weight: term.weight, formula: term.formula.given(member, vote) })
+      }
+
+      gate(need, rest)
+    }
+  }
+}
+
+// The number of gates and members, which is what one pass over the formula costs.
+pub fn Formula.size(self) -> Int {
+  :gate(_, terms) = self else return 1
+  1 + terms.sum(term => term.formula.size())
+}
+
+// A gate's terms start out in order of this, so that like terms of two formulas line up.
+pub fn Formula.first_member(self) -> Int? {
+  match self {
+    :settled(_) => none
+    :member(member) => member
+    :gate(_, terms) => (try terms.first()).formula.first_member()
+  }
+}
+
+// The member to decide next. Taking the heaviest term settles a gate soonest, and finishes one term
+// before it starts on another.
+pub fn Formula.heaviest_member(self) -> Int? {
+  match self {
+    :settled(_) => none
+    :member(member) => member
+    :gate(_, terms) => (try terms.min_by(term => -term.weight)).formula.heaviest_member()
+  }
+}
