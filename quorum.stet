@@ -2,9 +2,17 @@
 
 pub module
 
-import ./engine/formula { Formula, Term, gate, holds, score }
+import ./engine/budget as budgets { Budget }
+import ./engine/implication { find_counterexample, implies }
+import ./engine/formula { Formula, Term, gate, holds, more_votes_hold, score }
 
-part tally, encoding
+part tally, encoding, overlap
+
+// How much work a search may do. A step is a visit to one threshold or member, so it doesn't depend
+// on the machine.
+pub type Steps = budgets.Steps
+
+pub const default_budget = 10_000_000
 
 // Rules are walked by recursion, so this keeps a generated one from overflowing the stack.
 pub const max_nesting = 1_000

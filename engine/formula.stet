@@ -28,6 +28,31 @@ pub spec fn score(terms: [Term], votes: [Bool]) -> Int {
   terms.sum(term => if holds(term.formula, votes) { term.weight } else { 0 })
 }
 
+pub spec fn mentions(formula: Formula, member: Int) -> Bool {
+  match formula {
+    :settled(_) => false
+    :member(other) => other == member
+    :gate(_, terms) => any term in terms { mentions(term.formula, member) }
+  }
+}
+
+// More votes never hurt, and only those of the members that are mentioned count.
+pub proof fn more_votes_hold(formula: Formula, fewer: [Bool], more: [Bool]) {
+  require every member in 0..fewer.size {
+    if fewer[member] and mentions(formula, member) { has_vote(more, member) }
+  }
+
+  claim if holds(formula, fewer) { holds(formula, more) }
+
+  if formula is :gate(_, terms) {
+    prove every term in terms {
+      if holds(term.formula, fewer) { holds(term.formula, more) }
+    } by {
+      more_votes_hold(term.formula, fewer, more)
+    }
+  }
+}
+
 // Makes a gate, without the terms that are settled or weigh nothing.
 pub fn gate(need: Int, take terms: List<Term>) -> Formula {
   claim every votes: [Bool] { holds(result, votes) == (score(old terms, votes) >= need) }
@@ -67,6 +92,8 @@ pub fn Formula.given(self, member: Int, vote: Bool) -> Formula {
 
 // The number of gates and members, which is what one pass over the formula costs.
 pub fn Formula.size(self) -> Int {
+  claim result >= 1
+
   :gate(_, terms) = self else return 1
   1 + terms.sum(term => term.formula.size())
 }

@@ -84,3 +84,45 @@ pub fn Model.has_member(self, at: Int) -> Bool {
     :some_of(_, parts) => parts.any(((_, inner)) => inner.has_member(at))
   }
 }
+
+pub fn group_of(members: Set<Text>) -> Int {
+  var group = 0
+  for name in members { group |= 1 << (names.find(name) else panic("a stranger")) }
+  group
+}
+
+// Whether the group passes a test that it would fail without any one of its members.
+pub fn is_minimal(group: Int, passes: fn(Int) -> Bool) -> Bool {
+  for at in 0..names.size {
+    if group & (1 << at) != 0 and passes(group ^ (1 << at)) { return false }
+  }
+
+  passes(group)
+}
+
+pub fn can_split(first: Model, second: Model) -> Bool {
+  for one in 0..=everyone {
+    if not first.accepts(one) { continue }
+    for other in 0..=everyone {
+      if one & other == 0 and second.accepts(other) { return true }
+    }
+  }
+
+  false
+}
+
+// The same shape with slightly different numbers, as after a reconfiguration.
+pub fn Model.nudged(self, edit rng: random.Rng) -> Model {
+  :some_of(need, parts) = self else {
+    return if rng.below(10) == 0 { :one(rng.below(names.size)) } else { self }
+  }
+
+  var changed = List<(Int, Model)>(), total = 0
+  for (weight, inner) in parts {
+    extra = if rng.below(5) == 0 { 1 } else { 0 }
+    changed.push((weight + extra, inner.nudged(edit rng)))
+    total += weight + extra
+  }
+
+  :some_of((need + rng.below(3) - 1).clamp(1, total), changed)
+}

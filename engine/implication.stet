@@ -1,0 +1,63 @@
+// Asks whether one formula holds whenever another does, and finds votes that show it if it doesn't.
+
+import ./budget { Budget, OutOfBudget }
+import ./formula { Formula, holds }
+
+pub spec fn implies(premise: Formula, conclusion: Formula) -> Bool {
+  every votes: [Bool] {
+    if holds(premise, votes) { holds(conclusion, votes) }
+  }
+}
+
+// Returns members whose votes alone make the premise hold and not the conclusion, or none if there
+// are no such members.
+pub fn find_counterexample(premise: Formula, conclusion: Formula, edit budget: Budget) -> List<Int>?
+    fails OutOfBudget {
+  claim if succeeds and result is none { implies(premise, conclusion) }
+
+  var known = Set<(Formula, Formula)>()
+  search(premise, conclusion, edit known, edit budget)
+}
+
+// Tries both votes of one member after another. `known` has the positions that led nowhere. In a
+// threshold, most of the orders that votes can come in reach one of those again.
+fn search(
+  take premise: Formula,
+  take conclusion: Formula,
+  edit known: Set<(Formula, Formula)>,
+  edit budget: Budget,
+) -> List<Int>? fails OutOfBudget {
+  proved require every pair in known { implies(pair.0, pair.1) }
+  claim if succeeds {
+    every pair in known { implies(pair.0, pair.1) }
+  }
+
+  claim if succeeds and result is none { implies(old premise, old conclusion) }
+  claim budget.left <= (old budget).left
+  decreases budget.left
+
+  budget.spend(premise.size() + conclusion.size())
+  if premise is :settled(false) or conclusion is :settled(true) { return none }
+
+  // With no members left, the premise holds, and the conclusion still needs votes that it won't
+  // get.
+  member = premise.heaviest_member() else return some([])
+  position = (premise, conclusion)
+  if known.has(position) { return none }
+
+  for vote in [true, false] {
+    // allow(deep-input): Each level has fewer members, so n levels cost over n * n / 2 steps.
+    found = search(
+      position.0.given(member, vote),
+      position.1.given(member, vote),
+      edit known,
+      edit budget,
+    )
+    if take found is some(voters) {
+      return if vote { voters + [member] } else { voters }
+    }
+  }
+
+  known.put(position)
+  none
+}

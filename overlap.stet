@@ -1,0 +1,67 @@
+// Checks whether two separate groups could each satisfy a rule, as in a split brain.
+
+part of quorum
+
+pub type Overlap =
+  // Every group that satisfies the first rule shares a member with every one that satisfies the
+  // second.
+  | always
+  // The first group satisfies the first rule, the second the second, and they share no member.
+  | disjoint(Set<Text>, Set<Text>)
+  // The budget ran out, so either of those may be true.
+  | unfinished
+
+pub spec fn is_split(first: Rule, second: Rule, one: Set<Text>, other: Set<Text>) -> Bool {
+  satisfies(one, first) and satisfies(other, second) and every name in one { not other.has(name) }
+}
+
+// Looks for disjoint groups that satisfy two rules. To check a rule against itself, pass it twice.
+// Members that a group doesn't need are left out of it, as far as the budget lasts.
+pub fn check_overlap(first: Rule, second: Rule, budget: Steps = default_budget) -> Overlap {
+  claim if result is :disjoint(one, other) { is_split(first, second, one, other) }
+  claim if result is :always {
+    every one: Set<Text>, other: Set<Text> { not is_split(first, second, one, other) }
+  }
+
+  // The rules always overlap if every group that passes the first also blocks the second.
+  numbered = first.members().union(second.members())
+  passes_first = Tally(first).formula_for(:yes, numbered)
+  blocks_second = Tally(second).formula_for(:no, numbered)
+  var work = Budget(budget)
+  found = find_counterexample(passes_first, blocks_second, edit work) catch _ { return :unfinished }
+  prove every one: Set<Text>, other: Set<Text> {
+    if is_split(first, second, one, other) { not implies(passes_first, blocks_second) }
+  } by {
+    prove holds(passes_first, votes_for(:yes, one, numbered))
+    prove not holds(blocks_second, votes_for(:no, other, numbered))
+    more_votes_hold(passes_first, votes_for(:yes, one, numbered), votes_for(:no, other, numbered))
+  }
+
+  voters = found else return :always
+
+  one = first.trimmed(names_of(voters, numbered), edit work)
+  other = second.trimmed(second.members().difference(one), edit work)
+  if not first.is_satisfied_by(one) or not second.is_satisfied_by(other) or one.has_any(other) {
+    panic("the search only finds disjoint groups that satisfy their rules")
+  }
+
+  :disjoint(one, other)
+}
+
+// Drops the members that a satisfying group can do without, until the budget runs out.
+fn Rule.trimmed(self, group: Set<Text>, edit budget: Budget) -> Set<Text> {
+  var kept = copy group
+  cost = @size()
+  for name in reverse group.keys() {
+    budget.spend(cost) catch _ { break }
+    kept.swap_remove(name)
+    if not @is_satisfied_by(kept) { kept.add(name) }
+  }
+
+  group.intersection(kept)
+}
+
+fn Rule.size(self) -> Steps {
+  :threshold(_, parts) = @shape else return 1
+  1 + parts.sum(part => part.rule.size())
+}

@@ -1,0 +1,88 @@
+import quorum { Rule, all_of, at_least, check_overlap, majority, member, members }
+import random
+import ./model { Model }
+import ./samples { any_line, federation, nodes }
+
+test "majorities overlap, and halves needn't" {
+  four = members(["a", "b", "c", "d"])
+  expect check_overlap(majority(four), majority(four)) == :always
+  expect check_overlap(at_least(2, four), at_least(2, four))
+    == :disjoint(Set.of(["a", "b"]), Set.of(["c", "d"]))
+}
+
+test "reads and writes overlap just when their sizes add up to more than the cluster" {
+  reads = each(1..=5)
+  writes = each(1..=5)
+  overlap = check_overlap(at_least(reads, nodes(0, 5)), at_least(writes, nodes(0, 5)))
+  expect if reads + writes > 5 { overlap is :always } else { overlap is :disjoint(_, _) }
+}
+
+test "adding two members at once can split a cluster, unless it goes through a joint rule" {
+  before = majority(nodes(0, 3))
+  after = majority(nodes(0, 5))
+  joint = all_of([before, after])
+  expect check_overlap(before, majority(nodes(0, 4))) == :always
+  expect check_overlap(before, after) is :disjoint(_, _)
+  expect check_overlap(before, joint) == :always and check_overlap(joint, after) == :always
+}
+
+test "rules with no member in common are disjoint" {
+  expect check_overlap(member("a"), member("b")) == :disjoint(Set.of(["a"]), Set.of(["b"]))
+  expect check_overlap(member("a"), member("a")) == :always
+}
+
+test "a row of a grid crosses every column, but not every row" {
+  rows = any_line(6, 6, 1)
+  expect check_overlap(rows, any_line(6, 1, 6)) == :always
+  expect check_overlap(rows, rows) is :disjoint(_, _)
+}
+
+test "a federation needs more than half of its organizations" {
+  expect check_overlap(federation(11, 20), federation(11, 20)) == :always
+  expect check_overlap(federation(10, 20), federation(10, 20)) is :disjoint(_, _)
+}
+
+test "a check that runs out of budget says so" {
+  expect check_overlap(member("a"), member("a"), budget: 0) == :unfinished
+  expect check_overlap(any_line(6, 6, 1), any_line(6, 1, 6), budget: 1_000) == :unfinished
+}
+
+fn random_pair(seed: u64) -> (Model, Model) {
+  var rng = random.new(seed)
+  first = model.random_model(edit rng)
+  second = match rng.below(3) {
+    0 => first
+    1 => first.nudged(edit rng)
+    else => model.random_model(edit rng)
+  }
+
+  (first, second)
+}
+
+test "the check agrees with trying every pair of groups" (seed: u64) {
+  (first, second) = random_pair(seed)
+  match check_overlap(first.rule(), second.rule()) {
+    :always => expect not model.can_split(first, second)
+    :disjoint(one, other) => {
+      expect model.group_of(one) & model.group_of(other) == 0
+      expect model.is_minimal(model.group_of(one), group => first.accepts(group))
+      expect model.is_minimal(model.group_of(other), group => second.accepts(group))
+    }
+    :unfinished => panic("seven members fit in the default budget")
+  }
+}
+
+test "a small budget never gives a wrong answer" (seed: u64) {
+  (first, second) = random_pair(seed)
+  can_split = model.can_split(first, second)
+  for budget in 0..400 by 20 {
+    match check_overlap(first.rule(), second.rule(), budget) {
+      :always => expect not can_split
+      :disjoint(one, other) => {
+        expect model.group_of(one) & model.group_of(other) == 0
+        expect first.accepts(model.group_of(one)) and second.accepts(model.group_of(other))
+      }
+      :unfinished => {}
+    }
+  }
+}
