@@ -1,7 +1,7 @@
 // Asks whether one formula holds whenever another does, and finds votes that show it if it doesn't.
 
 import ./budget { Budget, OutOfBudget }
-import ./formula { Formula, holds }
+import ./formula { Formula, Term, holds, score }
 
 pub spec fn implies(premise: Formula, conclusion: Formula) -> Bool {
   every votes: [Bool] {
@@ -37,7 +37,7 @@ fn search(
   decreases budget.left
 
   budget.spend(premise.size() + conclusion.size())
-  if premise is :settled(false) or conclusion is :settled(true) { return none }
+  if implies_by_weight(premise, conclusion) { return none }
 
   // With no members left, the premise holds, and the conclusion still needs votes that it won't
   // get.
@@ -60,4 +60,47 @@ fn search(
 
   known.put(position)
   none
+}
+
+// Compares the formulas' weights term by term, which is enough when they have the same shape, as a
+// rule has with itself. It spares the search from trying every sum of uneven weights. False only
+// means that it can't tell.
+fn implies_by_weight(premise: Formula, conclusion: Formula) -> Bool {
+  claim if result { implies(premise, conclusion) }
+
+  if premise is :settled(false) or conclusion is :settled(true) { return true }
+  if premise is :member(member) { return conclusion is :member(other) and other == member }
+  :gate(need, terms) = premise else return false
+  :gate(other_need, others) = conclusion else return false
+
+  // This is the most that the premise's score can be ahead. A term adds all of its weight, unless
+  // it brings along a term of the conclusion, each of which is only paired once.
+  var lead = 0, next: Size = 0
+  for at, term in terms {
+    invariant next <= others.size
+    invariant every votes: [Bool] {
+      score(terms[..at], votes) - score(others[..next], votes) <= lead
+    }
+
+    first = term.formula.first_member() else return false
+    while next < others.size
+        and others[next].formula.first_member() is some(other)
+        and other < first {
+      invariant next <= others.size
+      invariant every votes: [Bool] {
+        score(terms[..at], votes) - score(others[..next], votes) <= lead
+      }
+
+      next += 1
+    }
+
+    if next < others.size and implies_by_weight(term.formula, others[next].formula) {
+      lead += max(term.weight - others[next].weight, 0)
+      next += 1
+    } else {
+      lead += term.weight
+    }
+  }
+
+  need - lead >= other_need
 }

@@ -1,7 +1,7 @@
 import quorum { Rule, all_of, at_least, check_overlap, majority, member, members }
 import random
 import ./model { Model }
-import ./samples { any_line, federation, nodes }
+import ./samples { any_line, federation, nodes, staked }
 
 test "majorities overlap, and halves needn't" {
   four = members(["a", "b", "c", "d"])
@@ -40,6 +40,16 @@ test "a row of a grid crosses every column, but not every row" {
 test "a federation needs more than half of its organizations" {
   expect check_overlap(federation(11, 20), federation(11, 20)) == :always
   expect check_overlap(federation(10, 20), federation(10, 20)) is :disjoint(_, _)
+}
+
+test "large rules of one shape are shown to overlap in a single pass" {
+  rule = each(majority(nodes(0, 1_000)), federation(201, 400), staked(2, 0, 1_000))
+  expect check_overlap(rule, rule, budget: 4_000) == :always
+}
+
+test "two thirds of the stake overlap after stakes shift and validators come and go" {
+  expect check_overlap(staked(2, 0, 200), staked(2, 2, 210, epoch: 1), budget: 1_000) == :always
+  expect check_overlap(staked(1, 0, 200), staked(1, 2, 210, epoch: 1)) is :disjoint(_, _)
 }
 
 test "a check that runs out of budget says so" {

@@ -1,5 +1,5 @@
 // Rules of the kinds that real systems use.
-import quorum { Rule, RuleError, all_of, any_of, at_least, majority, member }
+import quorum { Part, Rule, RuleError, all_of, any_of, at_least, majority, member, weighted }
 
 pub fn nodes(from: Int, to: Int) -> List<Rule> {
   List.filled_by(to - from, at => member("node{from + at}"))
@@ -22,4 +22,15 @@ pub fn any_line(side: Int, line_stride: Int, node_stride: Int) -> Rule fails Rul
   }
 
   any_of(lines)
+}
+
+// More than some thirds of a total stake. The stakes are large and uneven, and differ by epoch.
+pub fn staked(thirds: Int, from: Int, to: Int, epoch: Int = 0) -> Rule fails RuleError {
+  var parts = List<Part>()
+  for at in from..to {
+    stake = 1_000_000_000 / (at + 10) + at * at * (epoch + 7) % 99_991
+    parts.push(member("node{at}").weighing(stake))
+  }
+
+  weighted(parts.sum(part => part.weight) * thirds / 3 + 1, parts)
 }
