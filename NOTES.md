@@ -6,7 +6,7 @@
   a failure that the caller can report.
 - **Does "who can still matter" have a budget?** The spec gives it none, but with weights or repeated
   members an exact answer can take exponential time. So it takes a budget too. If that runs out, the
-  answer says so, and puts apart the members that it couldn't decide.
+  answer says so, and includes the members that it couldn't rule out.
 
 ## Rules that must always hold
 1. A vote has passed just when the members who said yes satisfy the rule, and has failed just when no

@@ -57,6 +57,10 @@ fn Tally.encode(self, rule: Rule, side: Reply, numbered: Set<Text>) -> Formula {
 
 // The names of some members, in the order of their numbers.
 fn names_of(numbers: [Int], numbered: Set<Text>) -> Set<Text> {
+  claim every name: Text {
+    result.has(name) == (numbered.position(name) is some(number) and numbers.has(number))
+  }
+
   var names = Set<Text>()
   for number in numbers.sorted() { names.add(numbered.key_at(number)) }
   names

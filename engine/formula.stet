@@ -56,6 +56,11 @@ pub proof fn more_votes_hold(formula: Formula, fewer: [Bool], more: [Bool]) {
 // Makes a gate, without the terms that are settled or weigh nothing.
 pub fn gate(need: Int, take terms: List<Term>) -> Formula {
   claim every votes: [Bool] { holds(result, votes) == (score(old terms, votes) >= need) }
+  claim every member: Int {
+    if mentions(result, member) {
+      any term in old terms { mentions(term.formula, member) }
+    }
+  }
 
   still_needed =
     need - terms.sum(term => if term.formula is :settled(true) { term.weight } else { 0 })
@@ -67,6 +72,10 @@ pub fn gate(need: Int, take terms: List<Term>) -> Formula {
 
 // What's left of the formula once one member's vote is known.
 pub fn Formula.given(self, member: Int, vote: Bool) -> Formula {
+  claim every other: Int {
+    if mentions(result, other) { other != member and mentions(self, other) }
+  }
+
   claim every votes: [Bool] {
     if has_vote(votes, member) == vote { holds(result, votes) == holds(self, votes) }
   }
@@ -78,6 +87,12 @@ pub fn Formula.given(self, member: Int, vote: Bool) -> Formula {
       var rest = List<Term>()
       rest.reserve(terms.size)
       for at, term in terms {
+        invariant every other: Int {
+          if any done in rest { mentions(done.formula, other) } {
+            other != member and mentions(self, other)
+          }
+        }
+
         invariant every votes: [Bool] {
           if has_vote(votes, member) == vote { score(rest, votes) == score(terms[..at], votes) }
         }
@@ -87,6 +102,38 @@ pub fn Formula.given(self, member: Int, vote: Bool) -> Formula {
 
       gate(need, rest)
     }
+  }
+}
+
+pub fn Formula.holds_with(self, votes: [Bool]) -> Bool {
+  claim result == holds(self, votes)
+
+  match self {
+    :settled(value) => value
+    :member(member) => votes[member]
+    :gate(need, terms) => {
+      terms.sum(term => if term.formula.holds_with(votes) { term.weight } else { 0 }) >= need
+    }
+  }
+}
+
+pub fn Formula.members(self) -> Set<Int> {
+  claim every member: Int { result.has(member) == mentions(self, member) }
+
+  var found = Set<Int>()
+  @add_members(edit found)
+  found
+}
+
+fn Formula.add_members(self, edit found: Set<Int>) {
+  claim every member: Int {
+    found.has(member) == ((old found).has(member) or mentions(self, member))
+  }
+
+  match self {
+    :settled(_) => {}
+    :member(member) => found.add(member)
+    :gate(_, terms) => for term in terms { term.formula.add_members(edit found) }
   }
 }
 

@@ -126,3 +126,34 @@ pub fn Model.nudged(self, edit rng: random.Rng) -> Model {
 
   :some_of((need + rng.below(3) - 1).clamp(1, total), changed)
 }
+
+// The members whose reply decides some ending.
+pub fn Model.who_matters(self, replies: Replies) -> Int {
+  var found = 0
+  for group in replies.endings() {
+    for at in 0..names.size {
+      is_waiting = (replies.yes | replies.no) & (1 << at) == 0
+      if is_waiting and @accepts(group) != @accepts(group ^ (1 << at)) { found |= 1 << at }
+    }
+  }
+
+  found
+}
+
+pub data Vote { model: Model, replies: Replies, tally: quorum.Tally }
+
+// A random rule, with replies from up to three of its members.
+pub fn random_vote(seed: u64) -> Vote {
+  var rng = random.new(seed), replies = Replies {}
+  model = random_model(edit rng)
+  var tally = quorum.Tally(model.rule())
+  for _ in 0..rng.below(4) {
+    at = rng.below(names.size)
+    if not model.has_member(at) or (replies.yes | replies.no) & (1 << at) != 0 { continue }
+    reply = quorum.Reply.all[rng.below(2)]
+    tally.record(names[at], reply)
+    if reply == :yes { replies.yes |= 1 << at } else { replies.no |= 1 << at }
+  }
+
+  Vote { model, replies, tally }
+}

@@ -1,0 +1,116 @@
+// Finds the members whose vote can change whether a formula holds.
+
+import ./budget { Budget, OutOfBudget }
+import ./formula { Formula, has_vote, holds, mentions, more_votes_hold }
+import ./implication { find_counterexample, implies }
+
+// If it isn't exact, some of the members may have no influence after all.
+pub data Influence { members: Set<Int>, is_exact: Bool }
+
+// Taking this member's vote away never stops the formula from holding.
+pub spec fn ignores(formula: Formula, member: Int) -> Bool {
+  every before: [Bool], after: [Bool] {
+    if keeps_others(before, after, member) and holds(formula, before) { holds(formula, after) }
+  }
+}
+
+pub spec fn keeps_others(before: [Bool], after: [Bool], member: Int) -> Bool {
+  every other in 0..before.size {
+    if before[other] and other != member { has_vote(after, other) }
+  }
+}
+
+// Members are numbered from 0 up to `count`.
+pub fn find_influence(formula: Formula, count: Size, edit budget: Budget) -> Influence {
+  claim every member: Int { result.members.has(member) or ignores(formula, member) }
+
+  candidates = formula.members()
+  proof ignores_unmentioned(formula)
+
+  var members = copy candidates, unconfirmed = copy candidates
+  for member in reverse candidates.keys() {
+    invariant every other: Int { members.has(other) or ignores(formula, other) }
+
+    if not unconfirmed.has(member) { continue }
+    has_influence = confirm(formula, member, count, edit unconfirmed, edit budget) catch _ {
+      return Influence { members, is_exact: false }
+    }
+
+    if not has_influence { members.swap_remove(member) }
+  }
+
+  Influence { members, is_exact: true }
+}
+
+// Looks for a tie that this member would break. That often confirms others too, such as its peers
+// in a majority, for much less than a search each.
+fn confirm(
+  formula: Formula,
+  member: Int,
+  count: Size,
+  edit unconfirmed: Set<Int>,
+  edit budget: Budget,
+) -> Bool fails OutOfBudget {
+  claim if succeeds and not result { ignores(formula, member) }
+
+  with_vote = formula.given(member, true)
+  without_vote = formula.given(member, false)
+  found = find_counterexample(with_vote, without_vote, edit budget)
+  unconfirmed.swap_remove(member)
+  voters = found else {
+    proof ignores_if_implied(formula, member, with_vote, without_vote)
+    return false
+  }
+
+  var votes = List.filled(count, false)
+  for voter in voters { votes[voter] = true }
+  cost = formula.size()
+  for other in unconfirmed.keys() {
+    budget.spend(cost)
+
+    // The tie holds with the member's vote, and not without. Can the other one change either?
+    had_vote = votes[other]
+    votes[member] = had_vote
+    votes[other] = not had_vote
+    if formula.holds_with(votes) != had_vote { unconfirmed.swap_remove(other) }
+    votes[other] = had_vote
+  }
+
+  true
+}
+
+proof fn ignores_unmentioned(formula: Formula) {
+  claim every member: Int { mentions(formula, member) or ignores(formula, member) }
+
+  prove every member: Int, before: [Bool], after: [Bool] {
+    if not mentions(formula, member)
+        and keeps_others(before, after, member)
+        and holds(formula, before) {
+      holds(formula, after)
+    }
+  } by {
+    more_votes_hold(formula, before, after)
+  }
+}
+
+proof fn ignores_if_implied(
+  formula: Formula,
+  member: Int,
+  with_vote: Formula,
+  without_vote: Formula,
+) {
+  require every votes: [Bool] {
+    holds(formula, votes)
+      == holds(if has_vote(votes, member) { with_vote } else { without_vote }, votes)
+  }
+
+  require implies(with_vote, without_vote) and not mentions(without_vote, member)
+  claim ignores(formula, member)
+
+  prove every before: [Bool], after: [Bool] {
+    if keeps_others(before, after, member) and holds(formula, before) { holds(formula, after) }
+  } by {
+    if has_vote(after, member) { more_votes_hold(formula, before, after) }
+    more_votes_hold(without_vote, before, after)
+  }
+}

@@ -1,0 +1,55 @@
+// Says whose reply is still worth waiting for.
+
+part of quorum
+
+pub type Mattering =
+  // Just these members can still change the outcome.
+  | exactly(Set<Text>)
+  // The budget ran out. Nobody else can change the outcome, but some of these may not be able to
+  // either.
+  | at_most(Set<Text>)
+
+// The members to keep waiting for, which is safe whether or not the answer is exact.
+pub fn Mattering.members(self) -> read Set<Text> {
+  match self {
+    :exactly(names) | :at_most(names) => names
+  }
+}
+
+// Whether the vote could pass, and would have failed if only this member had said no.
+pub spec fn Tally.hinges_on(self, name: Str, passing: Set<Text>, failing: Set<Text>) -> Bool {
+  @could_end_with(passing)
+    and satisfies(passing, @rule)
+    and @could_end_with(failing)
+    and not satisfies(failing, @rule)
+    and every other: Text { other == name or passing.has(other) == failing.has(other) }
+}
+
+// A member matters if it hasn't replied, and the others could reply so that its reply decides the
+// vote. Once there's a verdict, nobody does.
+pub fn Tally.who_matters(self, budget: Steps = default_budget) -> Mattering {
+  claim every name: Text, passing: Set<Text>, failing: Set<Text> {
+    if @hinges_on(name, passing, failing) { result.members().has(name) }
+  }
+
+  passes = @formula_for(:yes, @members)
+  var work = Budget(budget)
+  influence = find_influence(passes, @members.size, edit work)
+  names = names_of(influence.members.keys(), @members)
+
+  prove every name: Text, passing: Set<Text>, failing: Set<Text> {
+    if @hinges_on(name, passing, failing) { names.has(name) }
+  } by {
+    if not @members.has(name) { larger_group_satisfies(@rule, passing, failing) }
+    if @members.position(name) is some(number) {
+      prove keeps_others(
+        votes_for(:yes, passing, @members),
+        votes_for(:yes, failing, @members),
+        number,
+      )
+      prove not ignores(passes, number)
+    }
+  }
+
+  if influence.is_exact { :exactly(names) } else { :at_most(names) }
+}
