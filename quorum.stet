@@ -4,10 +4,11 @@ pub module
 
 import ./engine/budget as budgets { Budget }
 import ./engine/influence { find_influence, ignores, keeps_others }
+import ./engine/minimal { find_minimal_groups }
 import ./engine/implication { find_counterexample, implies }
 import ./engine/formula { Formula, Term, gate, holds, more_votes_hold, score }
 
-part tally, encoding, overlap, mattering
+part tally, encoding, overlap, mattering, blocking
 
 // How much work a search may do. A step is a visit to one threshold or member, so it doesn't depend
 // on the machine.

@@ -80,6 +80,10 @@ pub fn Formula.given(self, member: Int, vote: Bool) -> Formula {
     if has_vote(votes, member) == vote { holds(result, votes) == holds(self, votes) }
   }
 
+  claim every votes: [Bool] {
+    if not vote and holds(result, votes) { holds(self, votes) }
+  }
+
   match self {
     :member(other) if other == member => :settled(vote)
     :member(_) | :settled(_) => self
@@ -96,6 +100,8 @@ pub fn Formula.given(self, member: Int, vote: Bool) -> Formula {
         invariant every votes: [Bool] {
           if has_vote(votes, member) == vote { score(rest, votes) == score(terms[..at], votes) }
         }
+
+        invariant every votes: [Bool] { vote or score(rest, votes) <= score(terms[..at], votes) }
 
         rest.push(Term { weight: term.weight, formula: term.formula.given(member, vote) })
       }

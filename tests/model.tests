@@ -157,3 +157,16 @@ pub fn random_vote(seed: u64) -> Vote {
 
   Vote { model, replies, tally }
 }
+
+pub fn Model.blocking_groups(self, replies: Replies) -> Set<Int> {
+  passing = replies.endings().filter(group => @accepts(group))
+  var found = Set<Int>()
+  for group in 0..=everyone {
+    if group & (replies.yes | replies.no) != 0 { continue }
+    if is_minimal(group, against => passing.all(ending => ending & against != 0)) {
+      found.add(group)
+    }
+  }
+
+  found
+}

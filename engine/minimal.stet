@@ -1,0 +1,148 @@
+// Lists the minimal groups whose votes make a formula hold.
+
+import ./budget { Budget, OutOfBudget }
+import ./formula { Formula, has_vote, holds, mentions, more_votes_hold }
+
+// Each group is given as its votes.
+pub data MinimalGroups { groups: List<List<Bool>>, is_complete: Bool }
+
+pub spec fn is_minimal(formula: Formula, votes: [Bool]) -> Bool {
+  holds(formula, votes) and every member in 0..votes.size {
+    if votes[member] { not holds(formula, votes.with_item_at(member, false)) }
+  }
+}
+
+spec fn includes(votes: [Bool], chosen: [Bool]) -> Bool {
+  votes.size == chosen.size and every member in 0..chosen.size {
+    if chosen[member] { votes[member] }
+  }
+}
+
+// Members are numbered from 0 up to `count`.
+pub fn find_minimal_groups(formula: Formula, count: Size, edit budget: Budget) -> MinimalGroups {
+  claim every votes in result.groups { votes.size == count and is_minimal(formula, votes) }
+  claim if result.is_complete {
+    every votes: [Bool] {
+      if votes.size == count and is_minimal(formula, votes) { result.groups.has(votes) }
+    }
+  }
+
+  var groups = List<List<Bool>>()
+  start = Branch { chosen: List.filled(count, false), allowed: formula, rest: formula }
+  explore(formula, start, edit groups, edit budget) catch _ {
+    return MinimalGroups { groups, is_complete: false }
+  }
+
+  MinimalGroups { groups, is_complete: true }
+}
+
+// The groups that have some chosen members, and lack some excluded ones.
+data Branch {
+  chosen: List<Bool>,
+  // The formula without the excluded members.
+  allowed: Formula,
+  // What the undecided members still have to add.
+  rest: Formula,
+}
+
+spec fn Branch.is_of(self, formula: Formula) -> Bool {
+  every votes: [Bool] {
+    (if holds(@allowed, votes) { holds(formula, votes) })
+      and (if includes(votes, @chosen) and holds(@rest, votes) { holds(formula, votes) })
+  }
+}
+
+spec fn Branch.leads_to(self, votes: [Bool]) -> Bool {
+  includes(votes, @chosen) and holds(@allowed, votes) and holds(@rest, votes)
+}
+
+fn explore(formula: Formula, branch: Branch, edit groups: List<List<Bool>>, edit budget: Budget)
+    fails OutOfBudget {
+  proved require branch.is_of(formula)
+  claim every votes in groups {
+    (old groups).has(votes) or (votes.size == branch.chosen.size and is_minimal(formula, votes))
+  }
+
+  claim every votes in old groups { groups.has(votes) }
+  claim if succeeds {
+    every votes: [Bool] {
+      if branch.leads_to(votes) and is_minimal(formula, votes) { groups.has(votes) }
+    }
+  }
+
+  claim budget.left <= (old budget).left
+  decreases budget.left
+
+  budget.spend(branch.allowed.size() + branch.chosen.size)
+  if branch.rest is :settled(is_enough) {
+    if is_enough and needs_all(formula, branch.chosen, edit budget) { groups.push(branch.chosen) }
+    return
+  }
+
+  member = branch.rest.heaviest_member() else panic("a formula that isn't settled has a member")
+  var chosen = copy branch.chosen
+  chosen[member] = true
+  with_member = Branch { chosen, allowed: branch.allowed, rest: branch.rest.given(member, true) }
+
+  // allow(deep-input): Each level has fewer members, so n levels cost over n * n / 2 steps.
+  explore(formula, with_member, edit groups, edit budget)
+
+  // Leaving a member out can put a gate out of reach, and waste the members that were chosen for
+  // it.
+  allowed = branch.allowed.given(member, false)
+  prove every votes: [Bool] {
+    if branch.leads_to(votes) and is_minimal(formula, votes) {
+      if has_vote(votes, member) {
+        with_member.leads_to(votes) and groups.has(votes)
+      } else {
+        holds(allowed, votes)
+      }
+    }
+  }
+
+  if wastes_a_member(allowed, branch.chosen) {
+    prove every votes: [Bool], wasted: Int {
+      if includes(votes, branch.chosen)
+          and holds(allowed, votes)
+          and has_vote(branch.chosen, wasted)
+          and not mentions(allowed, wasted) {
+        not is_minimal(formula, votes)
+      }
+    } by {
+      more_votes_hold(allowed, votes, votes.with_item_at(wasted, false))
+    }
+
+    return
+  }
+
+  without_member = Branch { chosen: branch.chosen, allowed, rest: branch.rest.given(member, false) }
+  explore(formula, without_member, edit groups, edit budget)
+}
+
+fn wastes_a_member(allowed: Formula, chosen: [Bool]) -> Bool {
+  claim result == any member in 0..chosen.size { chosen[member] and not mentions(allowed, member) }
+
+  useful = allowed.members()
+  for member, is_chosen in chosen {
+    if is_chosen and not useful.has(member) { return true }
+  }
+
+  false
+}
+
+fn needs_all(formula: Formula, chosen: [Bool], edit budget: Budget) -> Bool fails OutOfBudget {
+  claim if succeeds and holds(formula, chosen) { result == is_minimal(formula, chosen) }
+  claim budget.left <= (old budget).left
+
+  cost = formula.size()
+  var votes = copy chosen
+  for member, is_chosen in chosen {
+    if not is_chosen { continue }
+    budget.spend(cost)
+    votes[member] = false
+    if formula.holds_with(votes) { return false }
+    votes[member] = true
+  }
+
+  true
+}

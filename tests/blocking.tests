@@ -1,0 +1,63 @@
+import quorum { Tally, all_of, any_of, majority, member, members }
+import ./model
+import ./samples { federation, nodes }
+
+fn groups(lists: [List<Text>]) -> List<Set<Text>> { lists.map(names => Set.of(names)) }
+
+test "any two of three can block a majority" {
+  expect majority(members(["a", "b", "c"])).blocking_groups()
+    == :complete(groups([["a", "b"], ["a", "c"], ["b", "c"]]))
+}
+
+test "the smallest groups come first" {
+  rule = all_of([any_of(members(["a", "b"])), member("veto")])
+  expect rule.blocking_groups() == :complete(groups([["veto"], ["a", "b"]]))
+}
+
+test "a group isn't listed if part of it would do" {
+  rule = all_of([any_of(members(["a", "b"])), member("b")])
+  expect rule.blocking_groups() == :complete(groups([["b"]]))
+}
+
+test "replies shrink the groups, down to none after a pass and an empty one after a failure" {
+  var tally = Tally(majority(members(["a", "b", "c"])))
+  tally.record("a", :no)
+  expect tally.blocking_groups() == :complete(groups([["b"], ["c"]]))
+  tally.record("b", :yes)
+  expect tally.blocking_groups() == :complete(groups([["c"]]))
+  reply = each(quorum.Reply.all)
+  tally.record("c", reply)
+  expect tally.blocking_groups() == :complete(if reply == :yes { [] } else { [Set()] })
+}
+
+test "five of seven organizations are blocked by two nodes in each of three" {
+  :complete(found) =
+    federation(5, 7).blocking_groups(budget: 1_000_000) else panic("the wrong case")
+  expect found.size == 35 * 27 and found.all(group => group.size == 6)
+}
+
+test "a list that's too long for the budget says so" {
+  :unfinished(found) =
+    majority(nodes(0, 41)).blocking_groups(budget: 100_000) else panic("the wrong case")
+  expect found.size > 50 and found.all(group => group.size == 21)
+  expect member("a").blocking_groups(budget: 0) == :unfinished([])
+}
+
+test "it agrees with trying every group, and lists each once" (seed: u64) {
+  vote = model.random_vote(seed)
+  expected = vote.model.blocking_groups(vote.replies)
+  :complete(found) = vote.tally.blocking_groups() else panic("the wrong case")
+  expect Set.of(found.map(model.group_of)) == expected and found.size == expected.size
+  expect found.map(group => group.size).is_sorted()
+}
+
+test "a small budget lists only minimal groups, and admits that some may be missing" (seed: u64) {
+  vote = model.random_vote(seed)
+  expected = vote.model.blocking_groups(vote.replies)
+  for budget in 0..1_000 by 50 {
+    match vote.tally.blocking_groups(budget) {
+      :complete(found) => expect Set.of(found.map(model.group_of)) == expected
+      :unfinished(found) => expect found.all(group => expected.has(model.group_of(group)))
+    }
+  }
+}
