@@ -10,14 +10,61 @@ pub type Blocking =
   // ones.
   | unfinished(List<Set<Text>>)
 
+pub spec fn listed(blocking: Blocking) -> [Set<Text>] {
+  match blocking {
+    :complete(groups) | :unfinished(groups) => groups
+  }
+}
+
+// Whether the vote has to fail if this group says no, apart from one member who may be spared.
+pub spec fn Tally.is_blocked_by(self, group: Group, spared: Text?) -> Bool {
+  every ending: Group {
+    if @could_end_with(ending) and satisfies(ending, @rule) {
+      any name in group.keys() { name != spared and ending.has(name) }
+    }
+  }
+}
+
+pub spec fn Tally.is_minimal_blocker(self, group: Group) -> Bool {
+  @is_blocked_by(group, none) and every name in group.keys() {
+    @members.has(name) and @reply_of(name) is none and not @is_blocked_by(group, name)
+  }
+}
+
 // A group blocks if the vote fails when they all say no, whatever the others reply. It's minimal if
 // it wouldn't without any one of them. Only members who haven't replied are listed, so a vote that
 // has passed has no groups, and one that has failed has just the empty one.
 pub fn Tally.blocking_groups(self, budget: Steps = default_budget) -> Blocking {
+  claim every group in listed(result) { @is_minimal_blocker(as_group(group)) }
+  claim if result is :complete(all) {
+    every group: Group {
+      if @is_minimal_blocker(group) {
+        any each in all { as_group(each) == group }
+      }
+    }
+  }
+
   blocks = @formula_for(:no, @members)
   var work = Budget(budget)
   found = find_minimal_groups(blocks, @members.size, edit work)
   var groups = found.groups.map(votes => voters_of(votes, @members))
+  prove every at, group in groups { @is_minimal_blocker(as_group(group)) } by {
+    minimal_either_way(self, blocks, as_group(group), found.groups[at])
+  }
+
+  prove every group: Group {
+    if found.is_complete and @is_minimal_blocker(group) {
+      any each in groups { as_group(each) == group }
+    }
+  } by {
+    spec votes = @members.keys().map(name => group.has(name))
+    minimal_either_way(self, blocks, group, votes)
+    if found.groups.find(votes) is some(at) {
+      prove every name: Text { groups[at].has(name) == group.has(name) }
+      prove as_group(groups[at]) == group
+    }
+  }
+
   groups.sort_by(group => group.size)
   if found.is_complete { :complete(groups) } else { :unfinished(groups) }
 }
@@ -28,6 +75,8 @@ pub fn Rule.blocking_groups(self, budget: Steps = default_budget) -> Blocking {
 }
 
 fn voters_of(votes: [Bool], numbered: Set<Text>) -> Set<Text> {
+  claim if votes.size == numbered.size { is_same_group(as_group(result), votes, numbered) }
+
   var names = Set<Text>()
   for number, has_voted in votes {
     if has_voted { names.add(numbered.key_at(number)) }

@@ -3,14 +3,22 @@
 part of quorum
 
 // Which of the numbered members are on one side, when just this group says yes.
-spec fn votes_for(side: Reply, group: Set<Text>, numbered: Set<Text>) -> [Bool] {
+spec fn votes_for(side: Reply, group: Group, numbered: Set<Text>) -> [Bool] {
   numbered.keys().map(name => group.has(name) == (side == :yes))
+}
+
+spec fn Tally.is_waiting_for(self, number: Int, numbered: Set<Text>) -> Bool {
+  0 <= number < numbered.size and @reply_of(numbered.key_at(number)) is none
 }
 
 // Says which of the members who have yet to reply can win the vote for one side, by passing it or
 // by blocking it. A member's number is its position in `numbered`, which has to have them all.
 fn Tally.formula_for(self, side: Reply, numbered: Set<Text>) -> Formula {
-  claim every group: Set<Text> {
+  claim every number: Int {
+    if mentions(result, number) { @is_waiting_for(number, numbered) }
+  }
+
+  claim every group: Group {
     if @could_end_with(group) {
       holds(result, votes_for(side, group, numbered)) == (satisfies(group, @rule) == (side == :yes))
     }
@@ -20,7 +28,11 @@ fn Tally.formula_for(self, side: Reply, numbered: Set<Text>) -> Formula {
 }
 
 fn Tally.encode(self, rule: Rule, side: Reply, numbered: Set<Text>) -> Formula {
-  claim every group: Set<Text> {
+  claim every number: Int {
+    if mentions(result, number) { @is_waiting_for(number, numbered) }
+  }
+
+  claim every group: Group {
     if @could_end_with(group) {
       holds(result, votes_for(side, group, numbered)) == (satisfies(group, rule) == (side == :yes))
     }
@@ -34,8 +46,14 @@ fn Tally.encode(self, rule: Rule, side: Reply, numbered: Set<Text>) -> Formula {
     :threshold(need, parts) => {
       var terms = List<Term>(), total = 0
       for at, part in parts {
+        invariant every number: Int {
+          if any term in terms { mentions(term.formula, number) } {
+            @is_waiting_for(number, numbered)
+          }
+        }
+
         invariant total == parts[..at].sum(each => each.weight)
-        invariant every group: Set<Text> {
+        invariant every group: Group {
           if @could_end_with(group) {
             won = weight_won(group, parts[..at])
             score(terms, votes_for(side, group, numbered))

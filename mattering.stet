@@ -17,7 +17,7 @@ pub fn Mattering.members(self) -> read Set<Text> {
 }
 
 // Whether the vote could pass, and would have failed if only this member had said no.
-pub spec fn Tally.hinges_on(self, name: Str, passing: Set<Text>, failing: Set<Text>) -> Bool {
+pub spec fn Tally.hinges_on(self, name: Str, passing: Group, failing: Group) -> Bool {
   @could_end_with(passing)
     and satisfies(passing, @rule)
     and @could_end_with(failing)
@@ -28,7 +28,7 @@ pub spec fn Tally.hinges_on(self, name: Str, passing: Set<Text>, failing: Set<Te
 // A member matters if it hasn't replied, and the others could reply so that its reply decides the
 // vote. Once there's a verdict, nobody does.
 pub fn Tally.who_matters(self, budget: Steps = default_budget) -> Mattering {
-  claim every name: Text, passing: Set<Text>, failing: Set<Text> {
+  claim every name: Text, passing: Group, failing: Group {
     if @hinges_on(name, passing, failing) { result.members().has(name) }
   }
 
@@ -37,7 +37,7 @@ pub fn Tally.who_matters(self, budget: Steps = default_budget) -> Mattering {
   influence = find_influence(passes, @members.size, edit work)
   names = names_of(influence.members.keys(), @members)
 
-  prove every name: Text, passing: Set<Text>, failing: Set<Text> {
+  prove every name: Text, passing: Group, failing: Group {
     if @hinges_on(name, passing, failing) { names.has(name) }
   } by {
     if not @members.has(name) { larger_group_satisfies(@rule, passing, failing) }

@@ -11,16 +11,19 @@ pub type Overlap =
   // The budget ran out, so either of those may be true.
   | unfinished
 
-pub spec fn is_split(first: Rule, second: Rule, one: Set<Text>, other: Set<Text>) -> Bool {
-  satisfies(one, first) and satisfies(other, second) and every name in one { not other.has(name) }
+pub spec fn is_split(first: Rule, second: Rule, one: Group, other: Group) -> Bool {
+  satisfies(one, first) and satisfies(other, second) and not one.has_any(other)
 }
 
 // Looks for disjoint groups that satisfy two rules. To check a rule against itself, pass it twice.
 // Members that a group doesn't need are left out of it, as far as the budget lasts.
 pub fn check_overlap(first: Rule, second: Rule, budget: Steps = default_budget) -> Overlap {
-  claim if result is :disjoint(one, other) { is_split(first, second, one, other) }
+  claim if result is :disjoint(one, other) {
+    is_split(first, second, as_group(one), as_group(other))
+  }
+
   claim if result is :always {
-    every one: Set<Text>, other: Set<Text> { not is_split(first, second, one, other) }
+    every one: Group, other: Group { not is_split(first, second, one, other) }
   }
 
   // The rules always overlap if every group that passes the first also blocks the second.
@@ -29,7 +32,7 @@ pub fn check_overlap(first: Rule, second: Rule, budget: Steps = default_budget) 
   blocks_second = Tally(second).formula_for(:no, numbered)
   var work = Budget(budget)
   found = find_counterexample(passes_first, blocks_second, edit work) catch _ { return :unfinished }
-  prove every one: Set<Text>, other: Set<Text> {
+  prove every one: Group, other: Group {
     if is_split(first, second, one, other) { not implies(passes_first, blocks_second) }
   } by {
     prove holds(passes_first, votes_for(:yes, one, numbered))

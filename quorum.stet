@@ -4,11 +4,11 @@ pub module
 
 import ./engine/budget as budgets { Budget }
 import ./engine/influence { find_influence, ignores, keeps_others }
-import ./engine/minimal { find_minimal_groups }
+import ./engine/minimal { find_minimal_groups, is_minimal }
 import ./engine/implication { find_counterexample, implies }
-import ./engine/formula { Formula, Term, gate, holds, more_votes_hold, score }
+import ./engine/formula { Formula, Term, gate, holds, mentions, more_votes_hold, score }
 
-part tally, encoding, overlap, mattering, blocking
+part tally, encoding, overlap, mattering, blocking, proofs/blocking
 
 // How much work a search may do. A step is a visit to one threshold or member, so it doesn't depend
 // on the machine.
@@ -52,8 +52,17 @@ RuleError is Shown {
   }
 }
 
+// A group of members as claims see it, which can be of any size.
+pub type Group = SpecSet<Text>
+
+pub spec fn as_group(names: Set<Text>) -> Group {
+  claim every name: Text { result.has(name) == names.has(name) }
+
+  SpecSet.of(names.keys())
+}
+
 // What a rule means. The package's claims are all stated in terms of this.
-pub spec fn satisfies(group: Set<Text>, rule: Rule) -> Bool {
+pub spec fn satisfies(group: Group, rule: Rule) -> Bool {
   match rule.shape {
     :member(name) => group.has(name)
     :threshold(need, parts) => {
@@ -62,7 +71,7 @@ pub spec fn satisfies(group: Set<Text>, rule: Rule) -> Bool {
   }
 }
 
-pub spec fn weight_won(group: Set<Text>, parts: [Part]) -> Int {
+pub spec fn weight_won(group: Group, parts: [Part]) -> Int {
   parts.sum(part => if satisfies(group, part.rule) { part.weight } else { 0 })
 }
 
@@ -74,8 +83,8 @@ pub spec fn appears_in(name: Str, rule: Rule) -> Bool {
 }
 
 // More agreement never hurts, and only the rule's own members count.
-pub proof fn larger_group_satisfies(rule: Rule, small: Set<Text>, large: Set<Text>) {
-  require every name in small { large.has(name) or not appears_in(name, rule) }
+pub proof fn larger_group_satisfies(rule: Rule, small: Group, large: Group) {
+  require every name in small.keys() { large.has(name) or not appears_in(name, rule) }
   claim if satisfies(small, rule) { satisfies(large, rule) }
 
   if rule.shape is :threshold(_, parts) {
@@ -89,7 +98,7 @@ pub proof fn larger_group_satisfies(rule: Rule, small: Set<Text>, large: Set<Tex
 
 // A rule that one member satisfies. The same name is the same member, wherever it appears.
 pub fn member(name: Str) -> Rule {
-  claim every group: Set<Text> { satisfies(group, result) == group.has(name) }
+  claim every group: Group { satisfies(group, result) == group.has(name) }
 
   Rule { shape: :member(name), nesting: 0 }
 }
@@ -103,7 +112,7 @@ pub fn Rule.weighing(take self, weight: Int) -> Part { Part { weight, rule: self
 // A rule that's satisfied when the parts that are satisfied weigh at least `need`.
 pub fn weighted(need: Int, take parts: List<Part>) -> Rule fails RuleError {
   claim if succeeds {
-    every group: Set<Text> {
+    every group: Group {
       satisfies(group, result) == (weight_won(group, old parts) >= need)
     }
   }
@@ -126,7 +135,7 @@ pub fn weighted(need: Int, take parts: List<Part>) -> Rule fails RuleError {
 // More than half of the weight. A tie isn't enough.
 pub fn weighted_majority(take parts: List<Part>) -> Rule fails RuleError {
   claim if succeeds {
-    every group: Set<Text> {
+    every group: Group {
       satisfies(group, result)
         == (2 * weight_won(group, old parts) > (old parts).sum(part => part.weight))
     }
@@ -137,7 +146,7 @@ pub fn weighted_majority(take parts: List<Part>) -> Rule fails RuleError {
 
 pub fn at_least(count: Int, rules: [Rule]) -> Rule fails RuleError {
   claim if succeeds {
-    every group: Set<Text> {
+    every group: Group {
       satisfies(group, result) == (rules.count(rule => satisfies(group, rule)) >= count)
     }
   }
@@ -148,7 +157,7 @@ pub fn at_least(count: Int, rules: [Rule]) -> Rule fails RuleError {
 // More than half of the rules. A tie isn't enough.
 pub fn majority(rules: [Rule]) -> Rule fails RuleError {
   claim if succeeds {
-    every group: Set<Text> {
+    every group: Group {
       satisfies(group, result) == (2 * rules.count(rule => satisfies(group, rule)) > rules.size)
     }
   }
@@ -158,7 +167,7 @@ pub fn majority(rules: [Rule]) -> Rule fails RuleError {
 
 pub fn all_of(rules: [Rule]) -> Rule fails RuleError {
   claim if succeeds {
-    every group: Set<Text> {
+    every group: Group {
       satisfies(group, result) == every rule in rules { satisfies(group, rule) }
     }
   }
@@ -168,7 +177,7 @@ pub fn all_of(rules: [Rule]) -> Rule fails RuleError {
 
 pub fn any_of(rules: [Rule]) -> Rule fails RuleError {
   claim if succeeds {
-    every group: Set<Text> {
+    every group: Group {
       satisfies(group, result) == any rule in rules { satisfies(group, rule) }
     }
   }
@@ -193,7 +202,7 @@ fn total_weight(parts: [Part]) -> Int fails RuleError {
 
 // Names that the rule doesn't have are ignored.
 pub fn Rule.is_satisfied_by(self, group: Set<Text>) -> Bool {
-  claim result == satisfies(group, self)
+  claim result == satisfies(as_group(group), self)
 
   match @shape {
     :member(name) => group.has(name)

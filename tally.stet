@@ -28,7 +28,7 @@ pub type Tally {
   claim every name in @not_against { @members.has(name) }
 
 // Whether the vote could end with a yes from this group, and a no from all the other members.
-pub spec fn Tally.could_end_with(self, group: Set<Text>) -> Bool {
+pub spec fn Tally.could_end_with(self, group: Group) -> Bool {
   every name: Text {
     if @reply_of(name) is some(reply) { group.has(name) == (reply == :yes) }
   }
@@ -70,9 +70,9 @@ pub fn Tally.record(edit self, name: Str, reply: Reply) fails ReplyError {
     :no => @not_against.swap_remove(name)
   }
 
-  proof larger_group_satisfies(@rule, old @in_favor, @in_favor)
-  proof larger_group_satisfies(@rule, @not_against, old @not_against)
-  proof larger_group_satisfies(@rule, @in_favor, @not_against)
+  proof larger_group_satisfies(@rule, as_group(old @in_favor), as_group(@in_favor))
+  proof larger_group_satisfies(@rule, as_group(@not_against), as_group(old @not_against))
+  proof larger_group_satisfies(@rule, as_group(@in_favor), as_group(@not_against))
 }
 
 // Returns none for a member who hasn't replied, and for a stranger.
@@ -84,23 +84,23 @@ pub fn Tally.reply_of(self, name: Str) -> Reply? {
 
 // Decides as early as the replies allow. It takes time in proportion to the size of the rule.
 pub fn Tally.verdict(self) -> Verdict {
-  claim (result == :passed) == every group: Set<Text> {
+  claim (result == :passed) == every group: Group {
     if @could_end_with(group) { satisfies(group, @rule) }
   }
 
-  claim (result == :failed) == every group: Set<Text> {
+  claim (result == :failed) == every group: Group {
     if @could_end_with(group) { not satisfies(group, @rule) }
   }
 
-  prove @could_end_with(@in_favor) and @could_end_with(@not_against)
-  prove every group: Set<Text> {
+  prove @could_end_with(as_group(@in_favor)) and @could_end_with(as_group(@not_against))
+  prove every group: Group {
     if @could_end_with(group) {
-      (if satisfies(@in_favor, @rule) { satisfies(group, @rule) })
-        and (if satisfies(group, @rule) { satisfies(@not_against, @rule) })
+      (if satisfies(as_group(@in_favor), @rule) { satisfies(group, @rule) })
+        and (if satisfies(group, @rule) { satisfies(as_group(@not_against), @rule) })
     }
   } by {
-    larger_group_satisfies(@rule, @in_favor, group)
-    larger_group_satisfies(@rule, group, @not_against)
+    larger_group_satisfies(@rule, as_group(@in_favor), group)
+    larger_group_satisfies(@rule, group, as_group(@not_against))
   }
 
   if @rule.is_satisfied_by(@in_favor) { return :passed }

@@ -1,0 +1,88 @@
+// Shows that a minimal blocking group of names is the same thing as a minimal group of the formula.
+
+part of quorum
+
+spec fn is_same_group(group: Group, votes: [Bool], numbered: Set<Text>) -> Bool {
+  votes.size == numbered.size and every name: Text {
+    group.has(name) == (numbered.position(name) is some(number) and votes[number])
+  }
+}
+
+spec fn says_who_blocks(blocks: Formula, tally: Tally) -> Bool {
+  (every number: Int {
+    if mentions(blocks, number) { tally.is_waiting_for(number, tally.members) }
+  })
+    and every group: Group {
+      if tally.could_end_with(group) {
+        holds(blocks, votes_for(:no, group, tally.members)) == not satisfies(group, tally.rule)
+      }
+    }
+}
+
+proof fn blocks_either_way(
+  tally: Tally,
+  blocks: Formula,
+  group: Group,
+  spared: Text?,
+  votes: [Bool],
+) {
+  require says_who_blocks(blocks, tally) and votes.size == tally.members.size
+  require every number in 0..votes.size {
+    votes[number]
+      == (group.has(tally.members.key_at(number)) and tally.members.key_at(number) != spared)
+  }
+
+  require every name in group.keys() { tally.reply_of(name) is none }
+  claim tally.is_blocked_by(group, spared) == holds(blocks, votes)
+
+  if holds(blocks, votes) {
+    prove every ending: Group {
+      if tally.could_end_with(ending) and satisfies(ending, tally.rule) {
+        any name in group.keys() { name != spared and ending.has(name) }
+      }
+    } by {
+      if every name in group.keys() { name == spared or not ending.has(name) } {
+        more_votes_hold(blocks, votes, votes_for(:no, ending, tally.members))
+      }
+    }
+  } else {
+    spec ending = as_group(tally.not_against).filter(name => name == spared or not group.has(name))
+    prove tally.could_end_with(ending)
+    more_votes_hold(blocks, votes_for(:no, ending, tally.members), votes)
+    prove satisfies(ending, tally.rule)
+  }
+}
+
+proof fn minimal_either_way(tally: Tally, blocks: Formula, group: Group, votes: [Bool]) {
+  require says_who_blocks(blocks, tally) and is_same_group(group, votes, tally.members)
+  claim tally.is_minimal_blocker(group) == is_minimal(blocks, votes)
+
+  if is_minimal(blocks, votes) {
+    prove every number in 0..votes.size {
+      if votes[number] { mentions(blocks, number) }
+    } by {
+      if not mentions(blocks, number) {
+        more_votes_hold(blocks, votes, votes.with_item_at(number, false))
+      }
+    }
+
+    prove every name in group.keys() { tally.reply_of(name) is none }
+  }
+
+  if every name in group.keys() { tally.reply_of(name) is none } {
+    prove every number in 0..votes.size {
+      tally.members.position(tally.members.key_at(number)) == number
+        and votes[number] == group.has(tally.members.key_at(number))
+    }
+
+    blocks_either_way(tally, blocks, group, none, votes)
+    prove every spared in group.keys() {
+      tally.members.position(spared) is some(number)
+        and tally.is_blocked_by(group, spared) == holds(blocks, votes.with_item_at(number, false))
+    } by {
+      if tally.members.position(spared) is some(number) {
+        blocks_either_way(tally, blocks, group, spared, votes.with_item_at(number, false))
+      }
+    }
+  }
+}
