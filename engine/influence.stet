@@ -27,6 +27,11 @@ pub fn find_influence(formula: Formula, count: Size, edit budget: Budget) -> Inf
   candidates = formula.members()
   proof ignores_unmentioned(formula)
 
+  // With no member in two places, each term can be made to hold or not whatever the others do.
+  if count_places(formula) == candidates.size and every_term_can_tip(formula) {
+    return Influence { members: candidates, is_exact: true }
+  }
+
   var members = copy candidates, unconfirmed = copy candidates
   for member in reverse candidates.keys() {
     invariant every other: Int { members.has(other) or ignores(formula, other) }
@@ -40,6 +45,28 @@ pub fn find_influence(formula: Formula, count: Size, edit budget: Budget) -> Inf
   }
 
   Influence { members, is_exact: true }
+}
+
+fn count_places(formula: Formula) -> Int {
+  match formula {
+    :settled(_) => 0
+    :member(_) => 1
+    :gate(_, terms) => terms.sum(term => count_places(term.formula))
+  }
+}
+
+// If a gate's lightest term can tip it, then any other can, by trading places with it. This only
+// tries one way of filling the gate to just short of its need, which always works for equal
+// weights. False only means that it can't tell.
+fn every_term_can_tip(formula: Formula) -> Bool {
+  :gate(need, terms) = formula else return true
+  weights = terms.map(term => term.weight).sorted()
+  var missing = need
+  for weight in reverse weights[1..] {
+    if weight < missing { missing -= weight }
+  }
+
+  weights[0] >= missing and terms.all(term => every_term_can_tip(term.formula))
 }
 
 // Looks for a tie that this member would break. That often confirms others too, such as its peers

@@ -1,6 +1,6 @@
 import quorum { Tally, all_of, any_of, majority, member, members, weighted }
 import ./model
-import ./samples { federation, nodes }
+import ./samples { federation, nodes, staked }
 
 test "the rest of a region stops mattering once it has decided" {
   var tally = Tally(federation(2, 3))
@@ -29,6 +29,23 @@ test "a weight can be too small ever to tip the balance" {
 test "a member doesn't matter if another always makes it redundant" {
   tally = Tally(any_of([member("a"), all_of(members(["a", "b"]))]))
   expect tally.who_matters() == :exactly(Set.of(["a"]))
+}
+
+test "a large rule with no repeated member needs no search" {
+  rule = each(majority(nodes(0, 3_000)), federation(501, 1_000), staked(2, 0, 1_000))
+  expect Tally(rule).who_matters(budget: 0) == :exactly(rule.members())
+}
+
+// Random rules tend to repeat a member, which rules that shortcut out.
+test "every weighting of four members agrees with the model" {
+  for code in 0..5 * 5 * 5 * 5 {
+    parts = List.filled_by(4, at => (code / 5.pow(at) % 5, model.Model.one(at)))
+    for need in 1..=parts.sum(((weight, _)) => weight) {
+      plain = model.Model.some_of(need, parts)
+      expected = model.names_in(plain.who_matters(model.Replies { no: 0b111_0000 }))
+      expect Tally(plain.rule()).who_matters() == :exactly(expected)
+    }
+  }
 }
 
 test "it agrees with trying every ending" (seed: u64) {
