@@ -5,7 +5,8 @@ pub type Weight = Int where it >= 0
 
 // Only a whole formula is ever settled. Any other holds with everyone's vote, and not with
 // nobody's.
-pub type Formula = settled(Bool) | member(Int) | gate(Int, List<Term>)
+// A search keeps many formulas, and Frozen takes a third off the size of each term.
+pub type Formula = settled(Bool) | member(Int) | gate(Int, Frozen<List<Term>>)
 
 pub data Term { weight: Weight, formula: Formula }
 
@@ -67,7 +68,7 @@ pub fn gate(need: Int, take terms: List<Term>) -> Formula {
   terms.retain(term => term.weight > 0 and term.formula is not :settled(_))
   if still_needed <= 0 { return :settled(true) }
   if still_needed > terms.sum(term => term.weight) { return :settled(false) }
-  :gate(still_needed, terms)
+  :gate(still_needed, Frozen.of(terms))
 }
 
 // What's left of the formula once one member's vote is known.
