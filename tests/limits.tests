@@ -1,0 +1,59 @@
+// Runs each call on the largest weights, the deepest nesting and a very large cluster.
+import quorum { Rule, Tally, check_overlap, majority, member, weighted }
+import ./samples { nodes }
+
+test "weights that add up to the largest Int don't overflow" {
+  most = Int.max_value()
+  need = each(1, 2, most / 2, most / 2 + 1, most / 2 + 2, most - 1, most)
+  parts = [member("a").weighing(most / 2), member("b").weighing(most / 2), member("c").weighing(1)]
+  rule = weighted(need, parts)
+  expect (check_overlap(rule, rule) is :always) == (need > most / 2)
+  expect (check_overlap(rule, weighted(1, parts)) is :always) == (need == most)
+  expect rule.blocking_groups() is :complete([_, ..])
+  c_matters = need == 1 or need == most / 2 + 1 or need == most
+  expected: Set<Text> = if c_matters { rule.members() } else { Set.of(["a", "b"]) }
+  expect Tally(rule).who_matters() == :exactly(expected)
+}
+
+// Alternates "either" and "both", with a new member at each level. One is repeated, to force a
+// search.
+fn deepest() -> Rule {
+  var rule = member("node1")
+  for level in 0..quorum.max_nesting {
+    rule = weighted(1 + level % 2, [rule.weighing(1), member("node{level}").weighing(1)])
+  }
+
+  rule
+}
+
+test "the deepest rule fits on the stack in every call" {
+  rule = deepest()
+  var tally = Tally(rule)
+  expect check_overlap(rule, rule) == :always
+  expect check_overlap(rule, member("node0")) is :disjoint(_, _)
+  expect rule.blocking_groups(budget: 1_000_000) is :unfinished(_)
+  expect tally.who_matters(budget: 1_000_000) is :at_most(_)
+  tally.record("node999", :yes)
+  tally.record("node998", :yes)
+  expect tally.verdict() == :passed
+}
+
+test "a hundred thousand members get a verdict, and searches stop at their budget" {
+  rule = majority(nodes(0, 100_000))
+  var tally = Tally(rule)
+  for at in 0..50_000 { tally.record("node{at}", :yes) }
+  expect tally.verdict() == :open
+  expect tally.who_matters() == :exactly(majority(nodes(50_000, 100_000)).members())
+  expect check_overlap(rule, rule) == :always
+  expect rule.blocking_groups(budget: 1_000_000) == :unfinished([])
+  tally.record("node99999", :yes)
+  expect tally.verdict() == :passed
+}
+
+test "the default budget finds a split among a thousand members" {
+  :disjoint(one, other) = check_overlap(majority(nodes(0, 1_001)), majority(nodes(0, 1_003))) else {
+    panic("adding two members at once allows a split")
+  }
+
+  expect one.size == 501 and other.size == 502 and not one.has_any(other)
+}
