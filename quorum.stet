@@ -19,8 +19,10 @@ pub const default_budget = 10_000_000
 // Rules are walked by recursion, so this keeps a generated one from overflowing the stack.
 pub const max_nesting = 1_000
 
-// Says which groups of members are enough. Everyone together satisfies a rule, and nobody doesn't.
+// Says which groups of members are enough. All of its members always are, and an empty group never
+// is.
 pub type Rule { shape: Shape, nesting: Size }
+  claim can_go_either_way(@shape)
   claim if @shape is :threshold(_, parts) {
     every part in parts { part.weight >= 0 }
   }
@@ -82,6 +84,28 @@ pub spec fn appears_in(name: Str, rule: Rule) -> Bool {
   }
 }
 
+spec fn can_go_either_way(shape: Shape) -> Bool {
+  :threshold(need, parts) = shape else return true
+  1 <= need <= parts.sum(part => part.weight)
+}
+
+// No rule passes with nobody's agreement, and none is out of reach of all its members.
+pub proof fn is_never_foregone(rule: Rule, nobody: Group, everyone: Group) {
+  require every name: Text {
+    if appears_in(name, rule) { everyone.has(name) and not nobody.has(name) }
+  }
+
+  claim satisfies(everyone, rule) and not satisfies(nobody, rule)
+
+  if rule.shape is :threshold(_, parts) {
+    prove every part in parts {
+      satisfies(everyone, part.rule) and not satisfies(nobody, part.rule)
+    } by {
+      is_never_foregone(part.rule, nobody, everyone)
+    }
+  }
+}
+
 // More agreement never hurts, and only the rule's own members count.
 pub proof fn larger_group_satisfies(rule: Rule, small: Group, large: Group) {
   require every name in small.keys() { large.has(name) or not appears_in(name, rule) }
@@ -104,7 +128,12 @@ pub fn member(name: Str) -> Rule {
 }
 
 // One rule for each name, to pass to `majority` and the like.
-pub fn members(names: [Str]) -> List<Rule> { names.map(name => member(name)) }
+pub fn members(names: [Str]) -> List<Rule> {
+  claim result.size == names.size
+  claim every at, rule in result { rule.shape is :member(name) and name == names[at] }
+
+  names.map(name => member(name))
+}
 
 // Gives a rule its weight in `weighted` or `weighted_majority`.
 pub fn Rule.weighing(take self, weight: Int) -> Part { Part { weight, rule: self } }

@@ -38,7 +38,11 @@ pub fn Tally.new(take rule: Rule) -> Tally {
   claim result.rule == old rule
   claim every name: Text { result.reply_of(name) is none }
 
+  // No vote is decided before anyone has replied.
+  claim result.verdict() == :open
+
   names = rule.members()
+  proof is_never_foregone(rule, SpecSet<Text>(), as_group(names))
   Tally { rule, members: names, in_favor: Set(), not_against: names }
 }
 
