@@ -18,3 +18,18 @@
 6. A group that I'm shown as blocking does block, and needs every one of its members to do so.
 7. A check that didn't finish says so. I'm never told that two rules always overlap, or that a list
    of blocking groups is complete, when it isn't so.
+
+## Other rules
+- A member who's listed twice in one threshold counts twice there, as in any other two places.
+- Names are compared byte for byte, and any text is a name.
+- A weight may be 0. Such a member may reply, and never matters through that place.
+- There's no abstaining. A caller that gives up on a member records a no.
+- Replies that arrive after the verdict are still recorded.
+- A tally's blocking groups have only members who haven't replied. So a vote that has passed has no
+  groups, and one that has failed has just the empty group.
+- An unfinished list of blocking groups may lack groups that are smaller than those it has.
+- A counterexample's groups are trimmed with what's left of the budget, so they may have spare members
+  if it runs out then.
+- Members are listed in the order that they first appear in the rule. In a counterexample, that's the
+  group's own rule.
+- The budget covers the search, and not the few passes over the rule that come before and after it.

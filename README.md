@@ -1,4 +1,93 @@
 # quorum
 
 A Stet package for nested, weighted quorum rules, such as "two of three regions, each by a weighted
-majority".
+majority". It says whether a vote has passed, has failed or is still open, and whose reply can still
+matter. It also lists the groups that can block a rule, and checks whether two separate groups could
+each satisfy one, as in a split brain. It uses no ports.
+
+Add it to your program with `stet add PATH/TO/THIS/FOLDER acme/quorum`, under any scope you like.
+
+```stet
+import acme/quorum { Tally, majority, member, members }
+
+fn main() {
+  east = quorum.weighted_majority([
+    member("ann").weighing(3),
+    member("bo").weighing(1),
+    member("cy").weighing(2),
+  ])
+
+  west = majority(members(["cy", "di", "ed"]))  // cy is in two regions.
+  rule = quorum.at_least(2, [east, west, member("flo")])
+
+  var tally = Tally(rule)
+  tally.record("ann", :yes)
+  tally.record("cy", :yes)
+  Console.print(tally.verdict().name)  // open
+  Console.print(tally.who_matters().members().keys().join(" "))  // di ed flo
+  tally.record("di", :yes)
+  Console.print(tally.verdict().name)  // passed
+
+  match quorum.check_overlap(rule, rule) {
+    :always => Console.print("no split is possible")
+    :disjoint(one, other) => Console.print("{one.keys()} can split from {other.keys()}")
+    :unfinished => Console.print("not known, so try a larger budget")
+  }
+}
+```
+
+demo/main.stet is a longer example.
+
+## Calls
+| Call | What it gives |
+|-|-|
+| `member(name)`, `members(names)` | The rule for one member, or a list of those. A name may appear in several places. |
+| `majority(rules)`, `at_least(count, rules)`, `all_of(rules)`, `any_of(rules)` | A rule over other rules. A tie isn't a majority. |
+| `weighted(need, parts)`, `weighted_majority(parts)` | The same with weights. A part is `rule.weighing(weight)`. |
+| `rule.is_satisfied_by(group)`, `rule.members()` | Whether a Set of names is enough, and everyone in the rule. |
+| `Tally(rule)`, `tally.record(name, reply)`, `tally.reply_of(name)` | A vote, whose replies are `:yes` or `:no`. |
+| `tally.verdict()` | `:passed`, `:failed` or `:open`. |
+| `tally.who_matters(budget)` | The members whose reply could still decide the vote: `:exactly(names)`, or `:at_most(names)` if the budget ran out. `.members()` gives the names of either. |
+| `rule.blocking_groups(budget)`, `tally.blocking_groups(budget)` | The minimal groups that can make the vote fail, smallest first: `:complete(groups)` or `:unfinished(groups)`. |
+| `check_overlap(first, second, budget)` | `:always` if groups that satisfy the two rules must share a member, `:disjoint(one, other)` with two that don't, or `:unfinished`. |
+
+Building a rule fails with a `RuleError` if a threshold is below 1 or above its total weight, if a
+weight is negative or the total overflows an Int, or if thresholds nest more than 1,000 deep.
+`record` fails with a `ReplyError` for a stranger or a changed reply, and then changes nothing.
+
+## Budgets
+The last three questions can take exponential time, so each has a budget. It counts visits to a
+threshold or a member, so an answer doesn't depend on the machine. Leave it out for the default of 10
+million steps. Using all of those took under half a second and about 250 MB in our trials, and both
+grow with the budget. That's enough to:
+
+- show that a majority or two thirds of a stake overlaps with itself, among 100,000 members
+- find a split between two majorities of 3,000
+- check a joint rule of two majorities of 100 against one of them, or the rows of a 10 by 10 grid
+  against its columns
+- list about 2,000 blocking groups of a majority of 101.
+
+Rules of different shapes with many uneven weights, such as a joint rule over 100 stakes, can be left
+unfinished.
+
+## What's proved
+These hold for every rule, set of replies and budget, whenever the call returns.
+
+- Each way of building a rule gives one that means what the table says, if it gives one at all. No
+  vote is decided before anyone has replied.
+- The verdict is passed just when the vote passes however the others reply, and failed just when it
+  fails however they reply. No later reply changes either.
+- A repeated reply changes nothing. A reply is refused just when it's a stranger's or a changed one.
+- `who_matters` never leaves out a member whose reply could decide the vote, even if the budget ran
+  out.
+- Every blocking group that's listed does block, and needs each of its members. A `:complete` list
+  has every such group.
+- If `check_overlap` says `:always`, no two disjoint groups satisfy the rules.
+
+**Checked on every call:** the two groups of a `:disjoint` share no member and satisfy their rules.
+The call would panic rather than return a pair that didn't.
+
+**Only tested,** mostly against a model that tries every group of seven members: that everyone in an
+`:exactly` really matters, that blocking groups are listed once each and in order of size, that a
+counterexample has no spare members, which rules are refused, that nothing overflows or panics, and
+that the searches finish on ordinary rules and stop at their budget on others.
