@@ -58,8 +58,8 @@ weight is negative or the total overflows an Int, or if thresholds nest more tha
 ## Budgets
 The last three questions can take exponential time, so each has a budget. It counts visits to a
 threshold or a member, so an answer doesn't depend on the machine. Leave it out for the default of 10
-million steps. Using all of those took under half a second and about 250 MB in our trials, and both
-grow with the budget. That's enough to:
+million steps. Using all of those took under half a second and about 250 MB in our trials, or 1.5
+seconds and 500 MB with nesting near the limit. Both grow with the budget. The default is enough to:
 
 - show that a majority or two thirds of a stake overlaps with itself, among 100,000 members
 - find a split between two majorities of 3,000
