@@ -48,10 +48,13 @@ pub fn Tally.blocking_groups(self, budget: Steps = default_budget) -> Blocking {
   var work = Budget(budget)
   found = find_minimal_groups(blocks, @members.size, edit work)
   var groups = found.groups.map(votes => voters_of(votes, @members))
+
+  // Each group that was found is a minimal blocker.
   prove every at, group in groups { @is_minimal_blocker(as_group(group)) } by {
     minimal_either_way(self, blocks, as_group(group), found.groups[at])
   }
 
+  // And each minimal blocker was found, if the search finished.
   prove every group: Group {
     if found.is_complete and @is_minimal_blocker(group) {
       any each in groups { as_group(each) == group }
@@ -59,10 +62,6 @@ pub fn Tally.blocking_groups(self, budget: Steps = default_budget) -> Blocking {
   } by {
     spec votes = @members.keys().map(name => group.has(name))
     minimal_either_way(self, blocks, group, votes)
-    if found.groups.find(votes) is some(at) {
-      prove every name: Text { groups[at].has(name) == group.has(name) }
-      prove as_group(groups[at]) == group
-    }
   }
 
   groups.sort_by(group => group.size)

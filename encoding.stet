@@ -52,7 +52,6 @@ fn Tally.encode(self, rule: Rule, side: Reply, numbered: Set<Text>) -> Formula {
           }
         }
 
-        invariant total == parts[..at].sum(each => each.weight)
         invariant every group: Group {
           if @could_end_with(group) {
             won = weight_won(group, parts[..at])

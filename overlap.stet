@@ -32,6 +32,8 @@ pub fn check_overlap(first: Rule, second: Rule, budget: Steps = default_budget) 
   blocks_second = Tally(second).formula_for(:no, numbered)
   var work = Budget(budget)
   found = find_counterexample(passes_first, blocks_second, edit work) catch _ { return :unfinished }
+
+  // Everyone outside the other group would pass the first rule, and still not block the second.
   prove every one: Group, other: Group {
     if is_split(first, second, one, other) { not implies(passes_first, blocks_second) }
   } by {

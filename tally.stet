@@ -97,6 +97,8 @@ pub fn Tally.verdict(self) -> Verdict {
   }
 
   prove @could_end_with(as_group(@in_favor)) and @could_end_with(as_group(@not_against))
+
+  // Every ending lies between the worst and the best.
   prove every group: Group {
     if @could_end_with(group) {
       (if satisfies(as_group(@in_favor), @rule) { satisfies(group, @rule) })

@@ -77,7 +77,6 @@ fn implies_by_weight(premise: Formula, conclusion: Formula) -> Bool {
   // it brings along a term of the conclusion, each of which is only paired once.
   var lead = 0, next: Size = 0
   for at, term in terms {
-    invariant next <= others.size
     invariant every votes: [Bool] {
       score(terms[..at], votes) - score(others[..next], votes) <= lead
     }
@@ -86,11 +85,6 @@ fn implies_by_weight(premise: Formula, conclusion: Formula) -> Bool {
     while next < others.size
         and others[next].formula.first_member() is some(other)
         and other < first {
-      invariant next <= others.size
-      invariant every votes: [Bool] {
-        score(terms[..at], votes) - score(others[..next], votes) <= lead
-      }
-
       next += 1
     }
 

@@ -108,16 +108,6 @@ fn confirm(
 
 proof fn ignores_unmentioned(formula: Formula) {
   claim every member: Int { mentions(formula, member) or ignores(formula, member) }
-
-  prove every member: Int, before: [Bool], after: [Bool] {
-    if not mentions(formula, member)
-        and keeps_others(before, after, member)
-        and holds(formula, before) {
-      holds(formula, after)
-    }
-  } by {
-    more_votes_hold(formula, before, after)
-  }
 }
 
 proof fn ignores_if_implied(
@@ -137,7 +127,6 @@ proof fn ignores_if_implied(
   prove every before: [Bool], after: [Bool] {
     if keeps_others(before, after, member) and holds(formula, before) { holds(formula, after) }
   } by {
-    if has_vote(after, member) { more_votes_hold(formula, before, after) }
     more_votes_hold(without_vote, before, after)
   }
 }

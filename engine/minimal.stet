@@ -87,9 +87,9 @@ fn explore(formula: Formula, branch: Branch, edit groups: List<List<Bool>>, edit
   // allow(deep-input): Each level has fewer members, so n levels cost over n * n / 2 steps.
   explore(formula, with_member, edit groups, edit budget)
 
-  // Leaving a member out can put a gate out of reach, and waste the members that were chosen for
-  // it.
   allowed = branch.allowed.given(member, false)
+
+  // The minimal groups that have this member are listed by now, and the others are still allowed.
   prove every votes: [Bool] {
     if branch.leads_to(votes) and is_minimal(formula, votes) {
       if has_vote(votes, member) {
@@ -100,6 +100,7 @@ fn explore(formula: Formula, branch: Branch, edit groups: List<List<Bool>>, edit
     }
   }
 
+  // Leaving a member out can put a gate out of reach, and waste those that were chosen for it.
   if wastes_a_member(allowed, branch.chosen) {
     prove every votes: [Bool], wasted: Int {
       if includes(votes, branch.chosen)

@@ -47,9 +47,7 @@ proof fn blocks_either_way(
     }
   } else {
     spec ending = as_group(tally.not_against).filter(name => name == spared or not group.has(name))
-    prove tally.could_end_with(ending)
     more_votes_hold(blocks, votes_for(:no, ending, tally.members), votes)
-    prove satisfies(ending, tally.rule)
   }
 }
 
@@ -65,16 +63,9 @@ proof fn minimal_either_way(tally: Tally, blocks: Formula, group: Group, votes: 
         more_votes_hold(blocks, votes, votes.with_item_at(number, false))
       }
     }
-
-    prove every name in group.keys() { tally.reply_of(name) is none }
   }
 
   if every name in group.keys() { tally.reply_of(name) is none } {
-    prove every number in 0..votes.size {
-      tally.members.position(tally.members.key_at(number)) == number
-        and votes[number] == group.has(tally.members.key_at(number))
-    }
-
     blocks_either_way(tally, blocks, group, none, votes)
     prove every spared in group.keys() {
       tally.members.position(spared) is some(number)
