@@ -73,8 +73,8 @@ unfinished.
 ## What's proved
 These hold for every rule, set of replies and budget, whenever the call returns.
 
-- Each way of building a rule gives one that means what the table says, if it gives one at all. No
-  vote is decided before anyone has replied.
+- Each way of building a rule gives one that means what the table says, and fails in just the cases
+  that are listed below it. No vote is decided before anyone has replied.
 - The verdict is passed just when the vote passes however the others reply, and failed just when it
   fails however they reply. No later reply changes either.
 - A repeated reply changes nothing. A reply is refused just when it's a stranger's or a changed one.
@@ -89,5 +89,5 @@ The call would panic rather than return a pair that didn't.
 
 **Only tested,** mostly against a model that tries every group of seven members: that everyone in an
 `:exactly` really matters, that blocking groups are listed once each and in order of size, that a
-counterexample has no spare members, which rules are refused, that nothing overflows or panics, and
+counterexample has no spare members, which error a refusal gives, that nothing overflows or panics, and
 that the searches finish on ordinary rules and stop at their budget on others.

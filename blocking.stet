@@ -68,8 +68,32 @@ pub fn Tally.blocking_groups(self, budget: Steps = default_budget) -> Blocking {
   if found.is_complete { :complete(groups) } else { :unfinished(groups) }
 }
 
+// Whether every group that satisfies the rule has a member of this one, other than one who may be
+// spared.
+pub spec fn Rule.is_blocked_by(self, group: Group, spared: Text?) -> Bool {
+  every passing: Group {
+    if satisfies(passing, self) {
+      any name in group.keys() { name != spared and passing.has(name) }
+    }
+  }
+}
+
+pub spec fn Rule.is_minimal_blocker(self, group: Group) -> Bool {
+  @is_blocked_by(group, none)
+    and every name in group.keys() { appears_in(name, self) and not @is_blocked_by(group, name) }
+}
+
 // The minimal blocking groups before anyone has replied.
 pub fn Rule.blocking_groups(self, budget: Steps = default_budget) -> Blocking {
+  claim every group in listed(result) { @is_minimal_blocker(as_group(group)) }
+  claim if result is :complete(all) {
+    every group: Group {
+      if @is_minimal_blocker(group) {
+        any each in all { as_group(each) == group }
+      }
+    }
+  }
+
   Tally(self).blocking_groups(budget)
 }
 

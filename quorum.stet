@@ -26,6 +26,14 @@ pub type Rule { shape: Shape, nesting: Size }
   claim if @shape is :threshold(_, parts) {
     every part in parts { part.weight >= 0 }
   }
+  claim @nesting <= max_nesting
+  claim match @shape {
+    :member(_) => @nesting == 0
+    :threshold(_, parts) => {
+      (every part in parts { part.rule.nesting < @nesting })
+        and any part in parts { part.rule.nesting == @nesting - 1 }
+    }
+  }
 
 // A threshold is met when the parts that are satisfied weigh at least its number.
 type Shape = member(Text) | threshold(Int, List<Part>)
@@ -84,6 +92,14 @@ pub spec fn appears_in(name: Str, rule: Rule) -> Bool {
   }
 }
 
+// Whether a threshold over these parts can be built.
+pub spec fn is_buildable(need: Int, parts: [Part]) -> Bool {
+  1 <= need <= parts.sum(part => part.weight) <= Int.max_value()
+    and every part in parts { part.weight >= 0 and can_nest(part.rule) }
+}
+
+pub spec fn can_nest(rule: Rule) -> Bool { rule.nesting < max_nesting }
+
 spec fn can_go_either_way(shape: Shape) -> Bool {
   :threshold(need, parts) = shape else return true
   1 <= need <= parts.sum(part => part.weight)
@@ -136,10 +152,15 @@ pub fn members(names: [Str]) -> List<Rule> {
 }
 
 // Gives a rule its weight in `weighted` or `weighted_majority`.
-pub fn Rule.weighing(take self, weight: Int) -> Part { Part { weight, rule: self } }
+pub fn Rule.weighing(take self, weight: Int) -> Part {
+  claim result.weight == weight and identical(result.rule, old self)
+
+  Part { weight, rule: self }
+}
 
 // A rule that's satisfied when the parts that are satisfied weigh at least `need`.
 pub fn weighted(need: Int, take parts: List<Part>) -> Rule fails RuleError {
+  claim succeeds == is_buildable(need, old parts)
   claim if succeeds {
     every group: Group {
       satisfies(group, result) == (weight_won(group, old parts) >= need)
@@ -153,7 +174,14 @@ pub fn weighted(need: Int, take parts: List<Part>) -> Rule fails RuleError {
   if need > total { fail :out_of_reach(Shortfall { need, total }) }
 
   var nesting: Size = 1
-  for part in parts {
+  for at, part in parts {
+    invariant nesting <= max_nesting and every done in parts[..at] { done.rule.nesting < nesting }
+    invariant if at == 0 {
+      nesting == 1
+    } else {
+      any done in parts[..at] { done.rule.nesting == nesting - 1 }
+    }
+
     if part.rule.nesting >= max_nesting { fail :too_deep }
     nesting = max(nesting, part.rule.nesting + 1)
   }
@@ -163,6 +191,7 @@ pub fn weighted(need: Int, take parts: List<Part>) -> Rule fails RuleError {
 
 // More than half of the weight. A tie isn't enough.
 pub fn weighted_majority(take parts: List<Part>) -> Rule fails RuleError {
+  claim succeeds == is_buildable(1, old parts)
   claim if succeeds {
     every group: Group {
       satisfies(group, result)
@@ -174,6 +203,7 @@ pub fn weighted_majority(take parts: List<Part>) -> Rule fails RuleError {
 }
 
 pub fn at_least(count: Int, rules: [Rule]) -> Rule fails RuleError {
+  claim succeeds == (1 <= count <= rules.size and every rule in rules { can_nest(rule) })
   claim if succeeds {
     every group: Group {
       satisfies(group, result) == (rules.count(rule => satisfies(group, rule)) >= count)
@@ -185,6 +215,7 @@ pub fn at_least(count: Int, rules: [Rule]) -> Rule fails RuleError {
 
 // More than half of the rules. A tie isn't enough.
 pub fn majority(rules: [Rule]) -> Rule fails RuleError {
+  claim succeeds == (rules.size > 0 and every rule in rules { can_nest(rule) })
   claim if succeeds {
     every group: Group {
       satisfies(group, result) == (2 * rules.count(rule => satisfies(group, rule)) > rules.size)
@@ -195,6 +226,7 @@ pub fn majority(rules: [Rule]) -> Rule fails RuleError {
 }
 
 pub fn all_of(rules: [Rule]) -> Rule fails RuleError {
+  claim succeeds == (rules.size > 0 and every rule in rules { can_nest(rule) })
   claim if succeeds {
     every group: Group {
       satisfies(group, result) == every rule in rules { satisfies(group, rule) }
@@ -205,6 +237,7 @@ pub fn all_of(rules: [Rule]) -> Rule fails RuleError {
 }
 
 pub fn any_of(rules: [Rule]) -> Rule fails RuleError {
+  claim succeeds == (rules.size > 0 and every rule in rules { can_nest(rule) })
   claim if succeeds {
     every group: Group {
       satisfies(group, result) == any rule in rules { satisfies(group, rule) }
@@ -216,9 +249,9 @@ pub fn any_of(rules: [Rule]) -> Rule fails RuleError {
 
 fn total_weight(parts: [Part]) -> Int fails RuleError {
   claim if succeeds { result == parts.sum(part => part.weight) and result >= 0 }
-  claim if succeeds {
-    every part in parts { part.weight >= 0 }
-  }
+  claim succeeds
+    == (parts.sum(part => part.weight) <= Int.max_value()
+      and every part in parts { part.weight >= 0 })
 
   var total = 0
   for part in parts {
