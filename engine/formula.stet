@@ -3,10 +3,14 @@
 
 pub type Weight = Int where it >= 0
 
-// Only a whole formula is ever settled. Any other holds with everyone's vote, and not with
-// nobody's.
+pub type Formula = settled(Bool) | member(Int) | gate(Gate)
+
+// Holds when the terms that hold weigh at least `need`. Only a whole formula is ever settled, so a
+// gate holds with everyone's vote, and not with nobody's.
 // A search keeps many formulas, and Frozen takes a third off the size of each term.
-pub type Formula = settled(Bool) | member(Int) | gate(Int, Frozen<List<Term>>)
+pub type Gate { pub readonly need: Int, pub readonly terms: Frozen<List<Term>> }
+  claim 1 <= @need <= @terms.sum(term => term.weight)
+  claim every term in @terms { term.weight > 0 and term.formula is not :settled(_) }
 
 pub data Term { weight: Weight, formula: Formula }
 
@@ -19,7 +23,7 @@ pub spec fn holds(formula: Formula, votes: [Bool]) -> Bool {
   match formula {
     :settled(value) => value
     :member(member) => has_vote(votes, member)
-    :gate(need, terms) => {
+    :gate(Gate { need, terms }) => {
       terms.sum(term => if holds(term.formula, votes) { term.weight } else { 0 }) >= need
     }
   }
@@ -33,7 +37,7 @@ pub spec fn mentions(formula: Formula, member: Int) -> Bool {
   match formula {
     :settled(_) => false
     :member(other) => other == member
-    :gate(_, terms) => any term in terms { mentions(term.formula, member) }
+    :gate(Gate { terms, .. }) => any term in terms { mentions(term.formula, member) }
   }
 }
 
@@ -45,11 +49,40 @@ pub proof fn more_votes_hold(formula: Formula, fewer: [Bool], more: [Bool]) {
 
   claim if holds(formula, fewer) { holds(formula, more) }
 
-  if formula is :gate(_, terms) {
+  if formula is :gate(Gate { terms, .. }) {
     prove every term in terms {
       if holds(term.formula, fewer) { holds(term.formula, more) }
     } by {
       more_votes_hold(term.formula, fewer, more)
+    }
+  }
+}
+
+// A formula that isn't settled needs a vote from one of its members.
+pub proof fn needs_a_vote(formula: Formula, votes: [Bool]) {
+  require formula is not :settled(_)
+  require every member in 0..votes.size { not (votes[member] and mentions(formula, member)) }
+  claim not holds(formula, votes)
+
+  if formula is :gate(Gate { terms, .. }) {
+    prove every term in terms { not holds(term.formula, votes) } by {
+      needs_a_vote(term.formula, votes)
+    }
+  }
+}
+
+// And the votes of all its members are enough.
+pub proof fn all_votes_hold(formula: Formula, votes: [Bool]) {
+  require formula is not :settled(_)
+  require every member: Int {
+    if mentions(formula, member) { has_vote(votes, member) }
+  }
+
+  claim holds(formula, votes)
+
+  if formula is :gate(Gate { terms, .. }) {
+    prove every term in terms { holds(term.formula, votes) } by {
+      all_votes_hold(term.formula, votes)
     }
   }
 }
@@ -68,7 +101,7 @@ pub fn gate(need: Int, take terms: List<Term>) -> Formula {
   terms.retain(term => term.weight > 0 and term.formula is not :settled(_))
   if still_needed <= 0 { return :settled(true) }
   if still_needed > terms.sum(term => term.weight) { return :settled(false) }
-  :gate(still_needed, Frozen.of(terms))
+  :gate(Gate { need: still_needed, terms: Frozen.of(terms) })
 }
 
 // What's left of the formula once one member's vote is known.
@@ -88,7 +121,7 @@ pub fn Formula.given(self, member: Int, vote: Bool) -> Formula {
   match self {
     :member(other) if other == member => :settled(vote)
     :member(_) | :settled(_) => self
-    :gate(need, terms) => {
+    :gate(Gate { need, terms }) => {
       var rest = List<Term>()
       rest.reserve(terms.size)
       for at, term in terms {
@@ -118,7 +151,7 @@ pub fn Formula.holds_with(self, votes: [Bool]) -> Bool {
   match self {
     :settled(value) => value
     :member(member) => votes[member]
-    :gate(need, terms) => {
+    :gate(Gate { need, terms }) => {
       terms.sum(term => if term.formula.holds_with(votes) { term.weight } else { 0 }) >= need
     }
   }
@@ -140,7 +173,7 @@ fn Formula.add_members(self, edit found: Set<Int>) {
   match self {
     :settled(_) => {}
     :member(member) => found.add(member)
-    :gate(_, terms) => for term in terms { term.formula.add_members(edit found) }
+    :gate(Gate { terms, .. }) => for term in terms { term.formula.add_members(edit found) }
   }
 }
 
@@ -148,7 +181,7 @@ fn Formula.add_members(self, edit found: Set<Int>) {
 pub fn Formula.size(self) -> Int {
   claim result >= 1
 
-  :gate(_, terms) = self else return 1
+  :gate(Gate { terms, .. }) = self else return 1
   1 + terms.sum(term => term.formula.size())
 }
 
@@ -157,16 +190,18 @@ pub fn Formula.first_member(self) -> Int? {
   match self {
     :settled(_) => none
     :member(member) => member
-    :gate(_, terms) => (try terms.first()).formula.first_member()
+    :gate(Gate { terms, .. }) => (try terms.first()).formula.first_member()
   }
 }
 
 // The member to decide next. Taking the heaviest term settles a gate soonest, and finishes one term
 // before it starts on another.
 pub fn Formula.heaviest_member(self) -> Int? {
+  claim if result is some(member) { mentions(self, member) } else { self is :settled(_) }
+
   match self {
     :settled(_) => none
     :member(member) => member
-    :gate(_, terms) => (try terms.min_by(term => -term.weight)).formula.heaviest_member()
+    :gate(Gate { terms, .. }) => (try terms.min_by(term => -term.weight)).formula.heaviest_member()
   }
 }

@@ -1,7 +1,7 @@
 // Asks whether one formula holds whenever another does, and finds votes that show it if it doesn't.
 
 import ./budget { Budget, OutOfBudget }
-import ./formula { Formula, Term, holds, score }
+import ./formula { Formula, Gate, Term, holds, score }
 
 pub spec fn implies(premise: Formula, conclusion: Formula) -> Bool {
   every votes: [Bool] {
@@ -70,8 +70,8 @@ fn implies_by_weight(premise: Formula, conclusion: Formula) -> Bool {
 
   if premise is :settled(false) or conclusion is :settled(true) { return true }
   if premise is :member(member) { return conclusion is :member(other) and other == member }
-  :gate(need, terms) = premise else return false
-  :gate(other_need, others) = conclusion else return false
+  :gate(Gate { need, terms }) = premise else return false
+  :gate(Gate { need: other_need, terms: others }) = conclusion else return false
 
   // This is the most that the premise's score can be ahead. A term adds all of its weight, unless
   // it brings along a term of the conclusion, each of which is only paired once.

@@ -1,7 +1,7 @@
 // Finds the members whose vote can change whether a formula holds.
 
 import ./budget { Budget, OutOfBudget }
-import ./formula { Formula, has_vote, holds, mentions, more_votes_hold }
+import ./formula { Formula, Gate, has_vote, holds, mentions, more_votes_hold }
 import ./implication { find_counterexample, implies }
 
 // If it isn't exact, some of the members may have no influence after all.
@@ -51,7 +51,7 @@ fn count_places(formula: Formula) -> Int {
   match formula {
     :settled(_) => 0
     :member(_) => 1
-    :gate(_, terms) => terms.sum(term => count_places(term.formula))
+    :gate(Gate { terms, .. }) => terms.sum(term => count_places(term.formula))
   }
 }
 
@@ -59,7 +59,7 @@ fn count_places(formula: Formula) -> Int {
 // tries one way of filling the gate to just short of its need, which always works for equal
 // weights. False only means that it can't tell.
 fn every_term_can_tip(formula: Formula) -> Bool {
-  :gate(need, terms) = formula else return true
+  :gate(Gate { need, terms }) = formula else return true
   weights = terms.map(term => term.weight).sorted()
   var missing = need
   for weight in reverse weights[1..] {
