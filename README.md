@@ -82,10 +82,8 @@ These hold for every rule, set of replies and budget, whenever the call returns.
   out.
 - Every blocking group that's listed does block, and needs each of its members. A `:complete` list
   has every such group.
-- If `check_overlap` says `:always`, no two disjoint groups satisfy the rules.
-
-**Checked on every call:** the two groups of a `:disjoint` share no member and satisfy their rules.
-The call would panic rather than return a pair that didn't.
+- If `check_overlap` says `:always`, no two disjoint groups satisfy the rules. The two groups of a
+  `:disjoint` share no member and satisfy their rules.
 
 **Only tested,** mostly against a model that tries every group of seven members: that everyone in an
 `:exactly` really matters, that blocking groups are listed once each and in order of size, that a

@@ -44,26 +44,43 @@ pub fn check_overlap(first: Rule, second: Rule, budget: Steps = default_budget) 
 
   voters = found else return :always
 
-  one = first.trimmed(names_of(voters, numbered), edit work)
-  other = second.trimmed(second.members().difference(one), edit work)
-  if not first.is_satisfied_by(one) or not second.is_satisfied_by(other) or one.has_any(other) {
-    panic("the search only finds disjoint groups that satisfy their rules")
-  }
+  // The voters pass the first rule. They don't block the second, so everyone else passes that.
+  backers = names_of(voters, numbered)
+  spec outsiders = as_group(numbered).difference(as_group(backers))
+  prove are_votes_of(votes_for(:yes, as_group(backers), numbered), voters)
+  prove are_votes_of(votes_for(:no, outsiders, numbered), voters)
+  prove satisfies(outsiders, second)
 
+  one = first.trimmed(backers, edit work)
+  others = second.members().difference(one)
+  proof larger_group_satisfies(second, outsiders, as_group(others))
+  other = second.trimmed(others, edit work)
   :disjoint(one, other)
 }
 
 // Drops the members that a satisfying group can do without, until the budget runs out.
 fn Rule.trimmed(self, group: Set<Text>, edit budget: Budget) -> Set<Text> {
+  proved require satisfies(as_group(group), self)
+  claim satisfies(as_group(result), self) and group.has_all(result)
+
   var kept = copy group
   cost = @size()
   for name in reverse group.keys() {
+    invariant satisfies(as_group(kept), self) and group.has_all(kept)
+
     budget.spend(cost) catch _ { break }
+    spec before = as_group(kept)
     kept.swap_remove(name)
-    if not @is_satisfied_by(kept) { kept.add(name) }
+    if not @is_satisfied_by(kept) {
+      kept.add(name)
+      proof larger_group_satisfies(self, before, as_group(kept))
+    }
   }
 
-  group.intersection(kept)
+  // Removals shuffle a set, so this puts the members back in order.
+  ordered = group.intersection(kept)
+  proof larger_group_satisfies(self, as_group(kept), as_group(ordered))
+  ordered
 }
 
 fn Rule.size(self) -> Steps {

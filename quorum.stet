@@ -5,7 +5,7 @@ pub module
 import ./engine/budget as budgets { Budget }
 import ./engine/influence { find_influence, ignores, keeps_others }
 import ./engine/minimal { find_minimal_groups, is_minimal }
-import ./engine/implication { find_counterexample, implies }
+import ./engine/implication { are_votes_of, find_counterexample, implies }
 import ./engine/formula { Formula, Term, gate, holds, mentions, more_votes_hold, score }
 
 part tally, encoding, overlap, mattering, blocking, proofs/blocking

@@ -1,7 +1,9 @@
 // Asks whether one formula holds whenever another does, and finds votes that show it if it doesn't.
 
 import ./budget { Budget, OutOfBudget }
-import ./formula { Formula, Gate, Term, holds, score }
+import ./formula {
+  Formula, Gate, Term, has_vote, holds, mentions, more_votes_hold, needs_a_vote, score,
+}
 
 pub spec fn implies(premise: Formula, conclusion: Formula) -> Bool {
   every votes: [Bool] {
@@ -9,11 +11,23 @@ pub spec fn implies(premise: Formula, conclusion: Formula) -> Bool {
   }
 }
 
+// Whether these members' votes alone make the premise hold and not the conclusion.
+pub spec fn is_counterexample(voters: [Int], premise: Formula, conclusion: Formula) -> Bool {
+  (every voter in voters { mentions(premise, voter) }) and every votes: [Bool] {
+    if are_votes_of(votes, voters) { holds(premise, votes) and not holds(conclusion, votes) }
+  }
+}
+
+pub spec fn are_votes_of(votes: [Bool], voters: [Int]) -> Bool {
+  every member: Int { has_vote(votes, member) == voters.has(member) }
+}
+
 // Returns members whose votes alone make the premise hold and not the conclusion, or none if there
 // are no such members.
 pub fn find_counterexample(premise: Formula, conclusion: Formula, edit budget: Budget) -> List<Int>?
     fails OutOfBudget {
   claim if succeeds and result is none { implies(premise, conclusion) }
+  claim if succeeds and result is some(voters) { is_counterexample(voters, premise, conclusion) }
 
   var known = Set<(Formula, Formula)>()
   search(premise, conclusion, edit known, edit budget)
@@ -33,6 +47,10 @@ fn search(
   }
 
   claim if succeeds and result is none { implies(old premise, old conclusion) }
+  claim if succeeds and result is some(voters) {
+    is_counterexample(voters, old premise, old conclusion)
+  }
+
   claim budget.left <= (old budget).left
   decreases budget.left
 
@@ -41,11 +59,17 @@ fn search(
 
   // With no members left, the premise holds, and the conclusion still needs votes that it won't
   // get.
-  member = premise.heaviest_member() else return some([])
+  member = premise.heaviest_member() else {
+    proof nobody_is_a_counterexample(premise, conclusion)
+    return some([])
+  }
+
   position = (premise, conclusion)
   if known.has(position) { return none }
 
   for vote in [true, false] {
+    invariant every pair in known { implies(pair.0, pair.1) }
+
     // allow(deep-input): Each level has fewer members, so n levels cost over n * n / 2 steps.
     found = search(
       position.0.given(member, vote),
@@ -54,6 +78,7 @@ fn search(
       edit budget,
     )
     if take found is some(voters) {
+      proof extends_counterexample(voters, position.0, position.1, member, vote)
       return if vote { voters + [member] } else { voters }
     }
   }
@@ -67,6 +92,7 @@ fn search(
 // means that it can't tell.
 fn implies_by_weight(premise: Formula, conclusion: Formula) -> Bool {
   claim if result { implies(premise, conclusion) }
+  claim if premise is :settled(false) or conclusion is :settled(true) { result }
 
   if premise is :settled(false) or conclusion is :settled(true) { return true }
   if premise is :member(member) { return conclusion is :member(other) and other == member }
@@ -97,4 +123,42 @@ fn implies_by_weight(premise: Formula, conclusion: Formula) -> Bool {
   }
 
   need - lead >= other_need
+}
+
+proof fn nobody_is_a_counterexample(premise: Formula, conclusion: Formula) {
+  require premise is :settled(true) and conclusion is not :settled(true)
+  claim is_counterexample([], premise, conclusion)
+
+  prove every votes: [Bool] {
+    if are_votes_of(votes, []) { not holds(conclusion, votes) }
+  } by {
+    if conclusion is not :settled(_) { needs_a_vote(conclusion, votes) }
+  }
+}
+
+// A counterexample to what's left after a member's vote is one to the whole, along with that vote.
+proof fn extends_counterexample(
+  voters: [Int],
+  premise: Formula,
+  conclusion: Formula,
+  member: Int,
+  vote: Bool,
+) {
+  require mentions(premise, member)
+  require is_counterexample(voters, premise.given(member, vote), conclusion.given(member, vote))
+  claim is_counterexample(if vote { voters + [member] } else { voters }, premise, conclusion)
+
+  if vote {
+    prove every votes: [Bool] {
+      if are_votes_of(votes, voters + [member]) {
+        holds(premise, votes) and not holds(conclusion, votes)
+      }
+    } by {
+      prove has_vote(votes, member)
+      spec others = votes.with_item_at(member, false)
+      prove are_votes_of(others, voters)
+      more_votes_hold(premise.given(member, vote), others, votes)
+      more_votes_hold(conclusion.given(member, vote), votes, others)
+    }
+  }
 }
