@@ -79,7 +79,8 @@ These hold for every rule, set of replies and budget, whenever the call returns.
   fails however they reply. No later reply changes either.
 - A repeated reply changes nothing. A reply is refused just when it's a stranger's or a changed one.
 - `who_matters` never leaves out a member whose reply could decide the vote, even if the budget ran
-  out.
+  out. It never lists a stranger or a member who has replied, and after a verdict it's `:exactly`
+  nobody.
 - Every blocking group that's listed does block, and needs each of its members. A `:complete` list
   has every such group.
 - If `check_overlap` says `:always`, no two disjoint groups satisfy the rules. The two groups of a

@@ -32,6 +32,10 @@ pub fn Tally.who_matters(self, budget: Steps = default_budget) -> Mattering {
     if @hinges_on(name, passing, failing) { result.members().has(name) }
   }
 
+  // Whatever the budget, I never wait for a stranger, for a reply that I have, or after a verdict.
+  claim every name in result.members() { appears_in(name, @rule) and @reply_of(name) is none }
+  claim if @verdict() != :open { result is :exactly(names) and names.is_empty() }
+
   passes = @formula_for(:yes, @members)
   var work = Budget(budget)
   influence = find_influence(passes, @members.size, edit work)
@@ -48,6 +52,14 @@ pub fn Tally.who_matters(self, budget: Steps = default_budget) -> Mattering {
         number,
       )
       prove not ignores(passes, number)
+    }
+  }
+
+  prove passes is :settled(_) or @verdict() == :open by {
+    if passes is not :settled(_) {
+      prove @could_end_with(as_group(@in_favor)) and @could_end_with(as_group(@not_against))
+      needs_a_vote(passes, votes_for(:yes, as_group(@in_favor), @members))
+      all_votes_hold(passes, votes_for(:yes, as_group(@not_against), @members))
     }
   }
 

@@ -6,7 +6,9 @@ import ./engine/budget as budgets { Budget }
 import ./engine/influence { find_influence, ignores, keeps_others }
 import ./engine/minimal { find_minimal_groups, is_minimal }
 import ./engine/implication { are_votes_of, find_counterexample, implies }
-import ./engine/formula { Formula, Term, gate, holds, mentions, more_votes_hold, score }
+import ./engine/formula {
+  Formula, Term, all_votes_hold, gate, holds, mentions, more_votes_hold, needs_a_vote, score,
+}
 
 part tally, encoding, overlap, mattering, blocking, proofs/blocking
 

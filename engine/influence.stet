@@ -23,6 +23,8 @@ pub spec fn keeps_others(before: [Bool], after: [Bool], member: Int) -> Bool {
 // Members are numbered from 0 up to `count`.
 pub fn find_influence(formula: Formula, count: Size, edit budget: Budget) -> Influence {
   claim every member: Int { result.members.has(member) or ignores(formula, member) }
+  claim every member in result.members { mentions(formula, member) }
+  claim if formula is :settled(_) { result.is_exact }
 
   candidates = formula.members()
   proof ignores_unmentioned(formula)
