@@ -41,6 +41,13 @@ pub spec fn mentions(formula: Formula, member: Int) -> Bool {
   }
 }
 
+// Whether a list of `count` votes has a place for each of the formula's members.
+pub spec fn is_numbered_below(formula: Formula, count: Int) -> Bool {
+  every member: Int {
+    if mentions(formula, member) { 0 <= member < count }
+  }
+}
+
 // More votes never hurt, and only those of the members that are mentioned count.
 pub proof fn more_votes_hold(formula: Formula, fewer: [Bool], more: [Bool]) {
   require every member in 0..fewer.size {

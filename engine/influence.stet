@@ -1,8 +1,8 @@
 // Finds the members whose vote can change whether a formula holds.
 
 import ./budget { Budget, OutOfBudget }
-import ./formula { Formula, Gate, has_vote, holds, mentions, more_votes_hold }
-import ./implication { find_counterexample, implies }
+import ./formula { Formula, Gate, has_vote, holds, is_numbered_below, mentions, more_votes_hold }
+import ./implication { are_votes_of, find_counterexample, implies }
 
 // If it isn't exact, some of the members may have no influence after all.
 pub data Influence { members: Set<Int>, is_exact: Bool }
@@ -20,8 +20,19 @@ pub spec fn keeps_others(before: [Bool], after: [Bool], member: Int) -> Bool {
   }
 }
 
-// Members are numbered from 0 up to `count`.
+// With the others' votes as they are here, this member's vote decides.
+pub spec fn tips(formula: Formula, member: Int, votes: [Bool]) -> Bool {
+  0 <= member < votes.size
+    and holds(formula, votes.with_item_at(member, true))
+    and not holds(formula, votes.with_item_at(member, false))
+}
+
+pub spec fn has_influence(formula: Formula, member: Int, count: Int) -> Bool {
+  any votes: [Bool] { votes.size == count and tips(formula, member, votes) }
+}
+
 pub fn find_influence(formula: Formula, count: Size, edit budget: Budget) -> Influence {
+  proved require is_numbered_below(formula, count)
   claim every member: Int { result.members.has(member) or ignores(formula, member) }
   claim every member in result.members { mentions(formula, member) }
   claim if formula is :settled(_) { result.is_exact }
@@ -35,17 +46,24 @@ pub fn find_influence(formula: Formula, count: Size, edit budget: Budget) -> Inf
   }
 
   var members = copy candidates, unconfirmed = copy candidates
-  for member in reverse candidates.keys() {
+  order = candidates.keys()
+  for at, member in reverse order {
     invariant every other: Int { members.has(other) or ignores(formula, other) }
+    invariant every other in members {
+      unconfirmed.has(other) or has_influence(formula, other, count)
+    }
+
+    invariant every other in unconfirmed { order[..at].has(other) }
 
     if not unconfirmed.has(member) { continue }
-    has_influence = confirm(formula, member, count, edit unconfirmed, edit budget) catch _ {
+    is_confirmed = confirm(formula, member, count, edit unconfirmed, edit budget) catch _ {
       return Influence { members, is_exact: false }
     }
 
-    if not has_influence { members.swap_remove(member) }
+    if not is_confirmed { members.swap_remove(member) }
   }
 
+  prove every member in members { has_influence(formula, member, count) }
   Influence { members, is_exact: true }
 }
 
@@ -80,7 +98,17 @@ fn confirm(
   edit unconfirmed: Set<Int>,
   edit budget: Budget,
 ) -> Bool fails OutOfBudget {
+  proved require is_numbered_below(formula, count) and mentions(formula, member)
+  proved require every other in unconfirmed { mentions(formula, other) }
   claim if succeeds and not result { ignores(formula, member) }
+  claim if succeeds and result { has_influence(formula, member, count) }
+  claim if succeeds {
+    not unconfirmed.has(member) and (old unconfirmed).has_all(unconfirmed)
+  }
+
+  claim every other in old unconfirmed {
+    other == member or unconfirmed.has(other) or has_influence(formula, other, count)
+  }
 
   with_vote = formula.given(member, true)
   without_vote = formula.given(member, false)
@@ -92,20 +120,60 @@ fn confirm(
   }
 
   var votes = List.filled(count, false)
-  for voter in voters { votes[voter] = true }
+  for at, voter in voters {
+    invariant votes.size == count and are_votes_of(votes, voters[..at])
+
+    votes[voter] = true
+  }
+
+  spec tie = votes
+  proof tips_if_split(formula, member, with_vote, without_vote, tie)
   cost = formula.size()
   for other in unconfirmed.keys() {
+    invariant votes.size == count
+      and votes.with_item_at(member, false) == tie.with_item_at(member, false)
+    invariant not unconfirmed.has(member) and (old unconfirmed).has_all(unconfirmed)
+    invariant every each in old unconfirmed {
+      each == member or unconfirmed.has(each) or has_influence(formula, each, count)
+    }
+
     budget.spend(cost)
 
     // The tie holds with the member's vote, and not without. Can the other one change either?
     had_vote = votes[other]
     votes[member] = had_vote
     votes[other] = not had_vote
-    if formula.holds_with(votes) != had_vote { unconfirmed.swap_remove(other) }
+    if formula.holds_with(votes) != had_vote {
+      prove votes.with_item_at(other, had_vote) == tie.with_item_at(member, had_vote)
+      prove votes.with_item_at(other, not had_vote) == votes
+      prove tips(formula, other, votes)
+      unconfirmed.swap_remove(other)
+    }
+
     votes[other] = had_vote
   }
 
   true
+}
+
+proof fn tips_if_split(
+  formula: Formula,
+  member: Int,
+  with_vote: Formula,
+  without_vote: Formula,
+  tie: [Bool],
+) {
+  require every votes: [Bool] {
+    holds(formula, votes)
+      == holds(if has_vote(votes, member) { with_vote } else { without_vote }, votes)
+  }
+
+  require 0 <= member < tie.size
+  require holds(with_vote, tie) and not holds(without_vote, tie)
+  claim tips(formula, member, tie)
+
+  more_votes_hold(with_vote, tie, tie.with_item_at(member, true))
+  more_votes_hold(without_vote, tie.with_item_at(member, false), tie)
 }
 
 proof fn ignores_unmentioned(formula: Formula) {
