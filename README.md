@@ -80,13 +80,12 @@ These hold for every rule, set of replies and budget, whenever the call returns.
 - A repeated reply changes nothing. A reply is refused just when it's a stranger's or a changed one.
 - `who_matters` never leaves out a member whose reply could decide the vote, even if the budget ran
   out. It never lists a stranger or a member who has replied, and after a verdict it's `:exactly`
-  nobody.
+  nobody. For each member in an `:exactly`, the others can reply so that its reply decides the vote.
 - Every blocking group that's listed does block, and needs each of its members. A `:complete` list
   has every such group.
 - If `check_overlap` says `:always`, no two disjoint groups satisfy the rules. The two groups of a
   `:disjoint` share no member and satisfy their rules.
 
-**Only tested,** mostly against a model that tries every group of seven members: that everyone in an
-`:exactly` really matters, that blocking groups are listed once each and in order of size, that a
+**Only tested,** mostly against a model that tries every group of seven members: that blocking groups are listed once each and in order of size, that a
 counterexample has no spare members, which error a refusal gives, that nothing overflows or panics, and
 that the searches finish on ordinary rules and stop at their budget on others.

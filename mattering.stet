@@ -25,11 +25,19 @@ pub spec fn Tally.hinges_on(self, name: Str, passing: Group, failing: Group) -> 
     and every other: Text { other == name or passing.has(other) == failing.has(other) }
 }
 
+pub spec fn Tally.matters(self, name: Str) -> Bool {
+  any passing: Group, failing: Group { @hinges_on(name, passing, failing) }
+}
+
 // A member matters if it hasn't replied, and the others could reply so that its reply decides the
 // vote. Once there's a verdict, nobody does.
 pub fn Tally.who_matters(self, budget: Steps = default_budget) -> Mattering {
   claim every name: Text, passing: Group, failing: Group {
     if @hinges_on(name, passing, failing) { result.members().has(name) }
+  }
+
+  claim if result is :exactly(names) {
+    every name in names { @matters(name) }
   }
 
   // Whatever the budget, I never wait for a stranger, for a reply that I have, or after a verdict.
@@ -53,6 +61,12 @@ pub fn Tally.who_matters(self, budget: Steps = default_budget) -> Mattering {
       )
       prove not ignores(passes, number)
     }
+  }
+
+  prove every name in names {
+    if influence.is_exact { @matters(name) }
+  } by {
+    if @members.position(name) is some(number) { influence_matters(self, passes, number) }
   }
 
   prove passes is :settled(_) or @verdict() == :open by {

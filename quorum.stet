@@ -3,14 +3,15 @@
 pub module
 
 import ./engine/budget as budgets { Budget }
-import ./engine/influence { find_influence, ignores, keeps_others }
+import ./engine/influence { find_influence, has_influence, ignores, keeps_others, tips }
 import ./engine/minimal { find_minimal_groups, is_minimal }
 import ./engine/implication { are_votes_of, find_counterexample, implies }
 import ./engine/formula {
-  Formula, Term, all_votes_hold, gate, holds, mentions, more_votes_hold, needs_a_vote, score,
+  Formula, Term, all_votes_hold, gate, has_vote, holds, mentions, more_votes_hold, needs_a_vote,
+  score,
 }
 
-part tally, encoding, overlap, mattering, blocking, proofs/blocking
+part tally, encoding, overlap, mattering, blocking, proofs/blocking, proofs/mattering
 
 // How much work a search may do. A step is a visit to one threshold or member, so it doesn't depend
 // on the machine.

@@ -1,8 +1,13 @@
 // Finds the members whose vote can change whether a formula holds.
 
 import ./budget { Budget, OutOfBudget }
-import ./formula { Formula, Gate, has_vote, holds, is_numbered_below, mentions, more_votes_hold }
+import ./formula {
+  Formula, Gate, Term, all_votes_hold, needs_a_vote, score, has_vote, holds, is_numbered_below,
+  mentions, more_votes_hold,
+}
 import ./implication { are_votes_of, find_counterexample, implies }
+
+part shortcut, proofs/shortcut
 
 // If it isn't exact, some of the members may have no influence after all.
 pub data Influence { members: Set<Int>, is_exact: Bool }
@@ -36,12 +41,14 @@ pub fn find_influence(formula: Formula, count: Size, edit budget: Budget) -> Inf
   claim every member: Int { result.members.has(member) or ignores(formula, member) }
   claim every member in result.members { mentions(formula, member) }
   claim if formula is :settled(_) { result.is_exact }
+  claim if result.is_exact {
+    every member in result.members { has_influence(formula, member, count) }
+  }
 
   candidates = formula.members()
   proof ignores_unmentioned(formula)
 
-  // With no member in two places, each term can be made to hold or not whatever the others do.
-  if count_places(formula) == candidates.size and every_term_can_tip(formula) {
+  if clearly_everyone_has_influence(formula, count) {
     return Influence { members: candidates, is_exact: true }
   }
 
@@ -63,30 +70,7 @@ pub fn find_influence(formula: Formula, count: Size, edit budget: Budget) -> Inf
     if not is_confirmed { members.swap_remove(member) }
   }
 
-  prove every member in members { has_influence(formula, member, count) }
   Influence { members, is_exact: true }
-}
-
-fn count_places(formula: Formula) -> Int {
-  match formula {
-    :settled(_) => 0
-    :member(_) => 1
-    :gate(Gate { terms, .. }) => terms.sum(term => count_places(term.formula))
-  }
-}
-
-// If a gate's lightest term can tip it, then any other can, by trading places with it. This only
-// tries one way of filling the gate to just short of its need, which always works for equal
-// weights. False only means that it can't tell.
-fn every_term_can_tip(formula: Formula) -> Bool {
-  :gate(Gate { need, terms }) = formula else return true
-  weights = terms.map(term => term.weight).sorted()
-  var missing = need
-  for weight in reverse weights[1..] {
-    if weight < missing { missing -= weight }
-  }
-
-  weights[0] >= missing and terms.all(term => every_term_can_tip(term.formula))
 }
 
 // Looks for a tie that this member would break. That often confirms others too, such as its peers
