@@ -85,7 +85,8 @@ These hold for every rule, set of replies and budget, whenever the call returns.
   has every such group.
 - If `check_overlap` says `:always`, no two disjoint groups satisfy the rules. The two groups of a
   `:disjoint` share no member and satisfy their rules.
+- No sum of weights overflows, no index is out of range, and the package never calls `panic`.
 
 **Only tested,** mostly against a model that tries every group of seven members: that blocking groups are listed once each and in order of size, that a
-counterexample has no spare members, which error a refusal gives, that nothing overflows or panics, and
+counterexample has no spare members, which error a refusal gives, that the deepest rule fits on the stack, and
 that the searches finish on ordinary rules and stop at their budget on others.

@@ -98,7 +98,8 @@ pub fn Rule.blocking_groups(self, budget: Steps = default_budget) -> Blocking {
 }
 
 fn voters_of(votes: [Bool], numbered: Set<Text>) -> Set<Text> {
-  claim if votes.size == numbered.size { is_same_group(as_group(result), votes, numbered) }
+  proved require votes.size == numbered.size
+  claim is_same_group(as_group(result), votes, numbered)
 
   var names = Set<Text>()
   for number, has_voted in votes {

@@ -14,6 +14,7 @@ spec fn Tally.is_waiting_for(self, number: Int, numbered: Set<Text>) -> Bool {
 // Says which of the members who have yet to reply can win the vote for one side, by passing it or
 // by blocking it. A member's number is its position in `numbered`, which has to have them all.
 fn Tally.formula_for(self, side: Reply, numbered: Set<Text>) -> Formula {
+  proved require numbered.has_all(@members)
   claim every number: Int {
     if mentions(result, number) { @is_waiting_for(number, numbered) }
   }
@@ -28,6 +29,10 @@ fn Tally.formula_for(self, side: Reply, numbered: Set<Text>) -> Formula {
 }
 
 fn Tally.encode(self, rule: Rule, side: Reply, numbered: Set<Text>) -> Formula {
+  proved require every name: Text {
+    if appears_in(name, rule) { numbered.has(name) }
+  }
+
   claim every number: Int {
     if mentions(result, number) { @is_waiting_for(number, numbered) }
   }
@@ -41,11 +46,12 @@ fn Tally.encode(self, rule: Rule, side: Reply, numbered: Set<Text>) -> Formula {
   match rule.shape {
     :member(name) => {
       if @reply_of(name) is some(reply) { return :settled(reply == side) }
-      :member(numbered.position(name) else panic("every member has a number"))
+      :member(numbered.position(name) else never)
     }
     :threshold(need, parts) => {
       var terms = List<Term>(), total = 0
       for at, part in parts {
+        invariant total == weight_of(terms) and total == parts[..at].sum(done => done.weight)
         invariant every number: Int {
           if any term in terms { mentions(term.formula, number) } {
             @is_waiting_for(number, numbered)
@@ -74,6 +80,7 @@ fn Tally.encode(self, rule: Rule, side: Reply, numbered: Set<Text>) -> Formula {
 
 // The names of some members, in the order of their numbers.
 fn names_of(numbers: [Int], numbered: Set<Text>) -> Set<Text> {
+  proved require every number in numbers { 0 <= number < numbered.size }
   claim every name: Text {
     result.has(name) == (numbered.position(name) is some(number) and numbers.has(number))
   }

@@ -83,7 +83,19 @@ fn Rule.trimmed(self, group: Set<Text>, edit budget: Budget) -> Set<Text> {
   ordered
 }
 
+// The number of thresholds and members, which is what one pass over the rule costs.
 fn Rule.size(self) -> Steps {
-  :threshold(_, parts) = @shape else return 1
-  1 + parts.sum(part => part.rule.size())
+  var count = 1
+  @count_parts(edit count)
+  count
+}
+
+fn Rule.count_parts(self, edit count: Int) {
+  claim count >= old count
+
+  :threshold(_, parts) = @shape else return
+  for part in parts {
+    count += 1
+    part.rule.count_parts(edit count)
+  }
 }

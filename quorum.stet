@@ -2,13 +2,16 @@
 
 pub module
 
+// A panic would end the caller's program, so every index and sum here and in engine/ is proved.
+must only panic explicitly
+
 import ./engine/budget as budgets { Budget }
 import ./engine/influence { find_influence, has_influence, ignores, keeps_others, tips }
 import ./engine/minimal { find_minimal_groups, is_minimal }
 import ./engine/implication { are_votes_of, find_counterexample, implies }
 import ./engine/formula {
   Formula, Term, all_votes_hold, gate, has_vote, holds, mentions, more_votes_hold, needs_a_vote,
-  score,
+  score, weight_of,
 }
 
 part tally, encoding, overlap, mattering, blocking, proofs/blocking, proofs/mattering
@@ -27,7 +30,7 @@ pub const max_nesting = 1_000
 pub type Rule { shape: Shape, nesting: Size }
   claim can_go_either_way(@shape)
   claim if @shape is :threshold(_, parts) {
-    every part in parts { part.weight >= 0 }
+    parts.sum(part => part.weight) <= Int.max_value() and every part in parts { part.weight >= 0 }
   }
   claim @nesting <= max_nesting
   claim match @shape {
@@ -272,7 +275,15 @@ pub fn Rule.is_satisfied_by(self, group: Set<Text>) -> Bool {
   match @shape {
     :member(name) => group.has(name)
     :threshold(need, parts) => {
-      parts.sum(part => if part.rule.is_satisfied_by(group) { part.weight } else { 0 }) >= need
+      var won = 0
+      for at, part in parts {
+        invariant won == weight_won(as_group(group), parts[..at])
+        invariant 0 <= won <= parts[..at].sum(done => done.weight)
+
+        if part.rule.is_satisfied_by(group) { won += part.weight }
+      }
+
+      won >= need
     }
   }
 }

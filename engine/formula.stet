@@ -9,7 +9,7 @@ pub type Formula = settled(Bool) | member(Int) | gate(Gate)
 // gate holds with everyone's vote, and not with nobody's.
 // A search keeps many formulas, and Frozen takes a third off the size of each term.
 pub type Gate { pub readonly need: Int, pub readonly terms: Frozen<List<Term>> }
-  claim 1 <= @need <= @terms.sum(term => term.weight)
+  claim 1 <= @need <= weight_of(@terms) <= Int.max_value()
   claim every term in @terms { term.weight > 0 and term.formula is not :settled(_) }
 
 pub data Term { weight: Weight, formula: Formula }
@@ -32,6 +32,8 @@ pub spec fn holds(formula: Formula, votes: [Bool]) -> Bool {
 pub spec fn score(terms: [Term], votes: [Bool]) -> Int {
   terms.sum(term => if holds(term.formula, votes) { term.weight } else { 0 })
 }
+
+pub spec fn weight_of(terms: [Term]) -> Int { terms.sum(term => term.weight) }
 
 pub spec fn mentions(formula: Formula, member: Int) -> Bool {
   match formula {
@@ -96,6 +98,7 @@ pub proof fn all_votes_hold(formula: Formula, votes: [Bool]) {
 
 // Makes a gate, without the terms that are settled or weigh nothing.
 pub fn gate(need: Int, take terms: List<Term>) -> Formula {
+  proved require need >= 0 and weight_of(terms) <= Int.max_value()
   claim every votes: [Bool] { holds(result, votes) == (score(old terms, votes) >= need) }
   claim every member: Int {
     if mentions(result, member) {
@@ -103,11 +106,25 @@ pub fn gate(need: Int, take terms: List<Term>) -> Formula {
     }
   }
 
-  still_needed =
-    need - terms.sum(term => if term.formula is :settled(true) { term.weight } else { 0 })
-  terms.retain(term => term.weight > 0 and term.formula is not :settled(_))
+  var won = 0, undecided = 0
+  for at, term in terms {
+    invariant won
+      == terms[..at].sum(done => if done.formula is :settled(true) { done.weight } else { 0 })
+    invariant undecided
+      == terms[..at].sum(done => if done.formula is :settled(_) { 0 } else { done.weight })
+    invariant won >= 0 and undecided >= 0 and won + undecided <= weight_of(terms[..at])
+
+    match term.formula {
+      :settled(true) => won += term.weight
+      :settled(false) => {}
+      :member(_) | :gate(_) => undecided += term.weight
+    }
+  }
+
+  still_needed = need - won
   if still_needed <= 0 { return :settled(true) }
-  if still_needed > terms.sum(term => term.weight) { return :settled(false) }
+  if still_needed > undecided { return :settled(false) }
+  terms.retain(term => term.weight > 0 and term.formula is not :settled(_))
   :gate(Gate { need: still_needed, terms: Frozen.of(terms) })
 }
 
@@ -132,6 +149,7 @@ pub fn Formula.given(self, member: Int, vote: Bool) -> Formula {
       var rest = List<Term>()
       rest.reserve(terms.size)
       for at, term in terms {
+        invariant weight_of(rest) == weight_of(terms[..at])
         invariant every other: Int {
           if any done in rest { mentions(done.formula, other) } {
             other != member and mentions(self, other)
@@ -153,13 +171,21 @@ pub fn Formula.given(self, member: Int, vote: Bool) -> Formula {
 }
 
 pub fn Formula.holds_with(self, votes: [Bool]) -> Bool {
+  proved require is_numbered_below(self, votes.size)
   claim result == holds(self, votes)
 
   match self {
     :settled(value) => value
     :member(member) => votes[member]
     :gate(Gate { need, terms }) => {
-      terms.sum(term => if term.formula.holds_with(votes) { term.weight } else { 0 }) >= need
+      var won = 0
+      for at, term in terms {
+        invariant won == score(terms[..at], votes) and 0 <= won <= weight_of(terms[..at])
+
+        if term.formula.holds_with(votes) { won += term.weight }
+      }
+
+      won >= need
     }
   }
 }
@@ -188,8 +214,19 @@ fn Formula.add_members(self, edit found: Set<Int>) {
 pub fn Formula.size(self) -> Int {
   claim result >= 1
 
-  :gate(Gate { terms, .. }) = self else return 1
-  1 + terms.sum(term => term.formula.size())
+  var count = 1
+  @count_terms(edit count)
+  count
+}
+
+fn Formula.count_terms(self, edit count: Int) {
+  claim count >= old count
+
+  :gate(Gate { terms, .. }) = self else return
+  for term in terms {
+    count += 1
+    term.formula.count_terms(edit count)
+  }
 }
 
 // A gate's terms start out in order of this, so that like terms of two formulas line up.

@@ -2,7 +2,7 @@
 
 import ./budget { Budget, OutOfBudget }
 import ./formula {
-  Formula, Gate, Term, has_vote, holds, mentions, more_votes_hold, needs_a_vote, score,
+  Formula, Gate, Term, has_vote, holds, mentions, more_votes_hold, needs_a_vote, score, weight_of,
 }
 
 pub spec fn implies(premise: Formula, conclusion: Formula) -> Bool {
@@ -54,7 +54,8 @@ fn search(
   claim budget.left <= (old budget).left
   decreases budget.left
 
-  budget.spend(premise.size() + conclusion.size())
+  budget.spend(premise.size())
+  budget.spend(conclusion.size())
   if implies_by_weight(premise, conclusion) { return none }
 
   // With no members left, the premise holds, and the conclusion still needs votes that it won't
@@ -103,6 +104,7 @@ fn implies_by_weight(premise: Formula, conclusion: Formula) -> Bool {
   // it brings along a term of the conclusion, each of which is only paired once.
   var lead = 0, next: Size = 0
   for at, term in terms {
+    invariant 0 <= lead <= weight_of(terms[..at])
     invariant every votes: [Bool] {
       score(terms[..at], votes) - score(others[..next], votes) <= lead
     }

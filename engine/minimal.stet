@@ -1,7 +1,7 @@
 // Lists the minimal groups whose votes make a formula hold.
 
 import ./budget { Budget, OutOfBudget }
-import ./formula { Formula, has_vote, holds, mentions, more_votes_hold }
+import ./formula { Formula, has_vote, holds, is_numbered_below, mentions, more_votes_hold }
 
 // Each group is given as its votes.
 pub data MinimalGroups { groups: List<List<Bool>>, is_complete: Bool }
@@ -18,8 +18,8 @@ spec fn includes(votes: [Bool], chosen: [Bool]) -> Bool {
   }
 }
 
-// Members are numbered from 0 up to `count`.
 pub fn find_minimal_groups(formula: Formula, count: Size, edit budget: Budget) -> MinimalGroups {
+  proved require is_numbered_below(formula, count)
   claim every votes in result.groups { votes.size == count and is_minimal(formula, votes) }
   claim if result.is_complete {
     every votes: [Bool] {
@@ -59,6 +59,8 @@ spec fn Branch.leads_to(self, votes: [Bool]) -> Bool {
 fn explore(formula: Formula, branch: Branch, edit groups: List<List<Bool>>, edit budget: Budget)
     fails OutOfBudget {
   proved require branch.is_of(formula)
+  proved require is_numbered_below(formula, branch.chosen.size)
+    and is_numbered_below(branch.rest, branch.chosen.size)
   claim every votes in groups {
     (old groups).has(votes) or (votes.size == branch.chosen.size and is_minimal(formula, votes))
   }
@@ -73,13 +75,14 @@ fn explore(formula: Formula, branch: Branch, edit groups: List<List<Bool>>, edit
   claim budget.left <= (old budget).left
   decreases budget.left
 
-  budget.spend(branch.allowed.size() + branch.chosen.size)
+  budget.spend(branch.allowed.size())
+  budget.spend(branch.chosen.size)
   if branch.rest is :settled(is_enough) {
     if is_enough and needs_all(formula, branch.chosen, edit budget) { groups.push(branch.chosen) }
     return
   }
 
-  member = branch.rest.heaviest_member() else panic("a formula that isn't settled has a member")
+  member = branch.rest.heaviest_member() else never
   var chosen = copy branch.chosen
   chosen[member] = true
   with_member = Branch { chosen, allowed: branch.allowed, rest: branch.rest.given(member, true) }
@@ -132,6 +135,7 @@ fn wastes_a_member(allowed: Formula, chosen: [Bool]) -> Bool {
 }
 
 fn needs_all(formula: Formula, chosen: [Bool], edit budget: Budget) -> Bool fails OutOfBudget {
+  proved require is_numbered_below(formula, chosen.size)
   claim if succeeds and holds(formula, chosen) { result == is_minimal(formula, chosen) }
   claim budget.left <= (old budget).left
 
