@@ -82,11 +82,11 @@ These hold for every rule, set of replies and budget, whenever the call returns.
   out. It never lists a stranger or a member who has replied, and after a verdict it's `:exactly`
   nobody. For each member in an `:exactly`, the others can reply so that its reply decides the vote.
 - Every blocking group that's listed does block, and needs each of its members. A `:complete` list
-  has every such group.
+  has every such group. No group is listed twice, or after a larger one.
 - If `check_overlap` says `:always`, no two disjoint groups satisfy the rules. The two groups of a
   `:disjoint` share no member and satisfy their rules.
 - No sum of weights overflows, no index is out of range, and the package never calls `panic`.
 
-**Only tested,** mostly against a model that tries every group of seven members: that blocking groups are listed once each and in order of size, that a
+**Only tested,** mostly against a model that tries every group of seven members: that a
 counterexample has no spare members, which error a refusal gives, that the deepest rule fits on the stack, and
 that the searches finish on ordinary rules and stop at their budget on others.

@@ -2,7 +2,7 @@
 
 part of quorum
 
-// The groups are listed from the smallest to the largest.
+// The groups that were found are listed from the smallest to the largest.
 pub type Blocking =
   // These are all of the minimal blocking groups.
   | complete(List<Set<Text>>)
@@ -14,6 +14,12 @@ pub spec fn listed(blocking: Blocking) -> [Set<Text>] {
   match blocking {
     :complete(groups) | :unfinished(groups) => groups
   }
+}
+
+// No group is listed twice, or after a larger one.
+pub spec fn is_in_order(groups: [Set<Text>]) -> Bool {
+  groups.all_distinct(group => as_group(group))
+    and every at in 1..groups.size { groups[at - 1].size <= groups[at].size }
 }
 
 // Whether the vote has to fail if this group says no, apart from one member who may be spared.
@@ -36,6 +42,7 @@ pub spec fn Tally.is_minimal_blocker(self, group: Group) -> Bool {
 // has passed has no groups, and one that has failed has just the empty one.
 pub fn Tally.blocking_groups(self, budget: Steps = default_budget) -> Blocking {
   claim every group in listed(result) { @is_minimal_blocker(as_group(group)) }
+  claim is_in_order(listed(result))
   claim if result is :complete(all) {
     every group: Group {
       if @is_minimal_blocker(group) {
@@ -64,7 +71,20 @@ pub fn Tally.blocking_groups(self, budget: Steps = default_budget) -> Blocking {
     minimal_either_way(self, blocks, group, votes)
   }
 
+  // No two have the same members, before the sort or after it.
+  prove every i in 0..groups.size, j in 0..i { as_group(groups[i]) != as_group(groups[j]) } by {
+    same_group_same_votes(
+      as_group(groups[i]),
+      found.groups[i],
+      as_group(groups[j]),
+      found.groups[j],
+      @members,
+    )
+  }
+
+  spec unsorted = groups
   groups.sort_by(group => group.size)
+  proof permutation_distinct(groups, unsorted, group => as_group(group))
   if found.is_complete { :complete(groups) } else { :unfinished(groups) }
 }
 
@@ -86,6 +106,7 @@ pub spec fn Rule.is_minimal_blocker(self, group: Group) -> Bool {
 // The minimal blocking groups before anyone has replied.
 pub fn Rule.blocking_groups(self, budget: Steps = default_budget) -> Blocking {
   claim every group in listed(result) { @is_minimal_blocker(as_group(group)) }
+  claim is_in_order(listed(result))
   claim if result is :complete(all) {
     every group: Group {
       if @is_minimal_blocker(group) {

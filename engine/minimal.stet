@@ -21,6 +21,7 @@ spec fn includes(votes: [Bool], chosen: [Bool]) -> Bool {
 pub fn find_minimal_groups(formula: Formula, count: Size, edit budget: Budget) -> MinimalGroups {
   proved require is_numbered_below(formula, count)
   claim every votes in result.groups { votes.size == count and is_minimal(formula, votes) }
+  claim result.groups.all_distinct(votes => votes)
   claim if result.is_complete {
     every votes: [Bool] {
       if votes.size == count and is_minimal(formula, votes) { result.groups.has(votes) }
@@ -56,13 +57,25 @@ spec fn Branch.leads_to(self, votes: [Bool]) -> Bool {
   includes(votes, @chosen) and holds(@allowed, votes) and holds(@rest, votes)
 }
 
+// Whether the group has the chosen members, and otherwise only undecided ones. The two branches
+// below a choice never share a group, which is why none is listed twice.
+spec fn Branch.covers(self, votes: [Bool]) -> Bool {
+  includes(votes, @chosen) and every member in 0..votes.size {
+    if votes[member] { @chosen[member] != mentions(@rest, member) }
+  }
+}
+
 fn explore(formula: Formula, branch: Branch, edit groups: List<List<Bool>>, edit budget: Budget)
     fails OutOfBudget {
   proved require branch.is_of(formula)
   proved require is_numbered_below(formula, branch.chosen.size)
     and is_numbered_below(branch.rest, branch.chosen.size)
+  proved require branch.covers(branch.chosen)
+  proved require groups.all_distinct(votes => votes)
+    and every votes in groups { not branch.covers(votes) }
+  claim groups.all_distinct(votes => votes)
   claim every votes in groups {
-    (old groups).has(votes) or (votes.size == branch.chosen.size and is_minimal(formula, votes))
+    (old groups).has(votes) or (branch.covers(votes) and is_minimal(formula, votes))
   }
 
   claim every votes in old groups { groups.has(votes) }

@@ -8,6 +8,23 @@ spec fn is_same_group(group: Group, votes: [Bool], numbered: Set<Text>) -> Bool 
   }
 }
 
+proof fn same_group_same_votes(
+  group: Group,
+  votes: [Bool],
+  other: Group,
+  other_votes: [Bool],
+  numbered: Set<Text>,
+) {
+  require is_same_group(group, votes, numbered) and is_same_group(other, other_votes, numbered)
+  claim if group == other { votes == other_votes }
+
+  if group == other {
+    prove every number in 0..votes.size { votes[number] == other_votes[number] } by {
+      prove group.has(numbered.key_at(number)) == other.has(numbered.key_at(number))
+    }
+  }
+}
+
 spec fn says_who_blocks(blocks: Formula, tally: Tally) -> Bool {
   (every number: Int {
     if mentions(blocks, number) { tally.is_waiting_for(number, tally.members) }
