@@ -81,10 +81,12 @@ These hold for every rule, set of replies and budget, whenever the call returns.
 - `who_matters` never leaves out a member whose reply could decide the vote, even if the budget ran
   out. It never lists a stranger or a member who has replied, and after a verdict it's `:exactly`
   nobody. For each member in an `:exactly`, the others can reply so that its reply decides the vote.
+  An open vote always lists someone.
 - Every blocking group that's listed does block, and needs each of its members. A `:complete` list
   has every such group. No group is listed twice, or after a larger one.
 - If `check_overlap` says `:always`, no two disjoint groups satisfy the rules. The two groups of a
   `:disjoint` share no member and satisfy their rules.
+- Every search ends.
 - No sum of weights overflows, no index is out of range, and the package never calls `panic`.
 
 **Only tested,** mostly against a model that tries every group of seven members: that a

@@ -43,6 +43,7 @@ pub spec fn Tally.is_minimal_blocker(self, group: Group) -> Bool {
 pub fn Tally.blocking_groups(self, budget: Steps = default_budget) -> Blocking {
   claim every group in listed(result) { @is_minimal_blocker(as_group(group)) }
   claim is_in_order(listed(result))
+  claim terminates
   claim if result is :complete(all) {
     every group: Group {
       if @is_minimal_blocker(group) {
@@ -107,6 +108,7 @@ pub spec fn Rule.is_minimal_blocker(self, group: Group) -> Bool {
 pub fn Rule.blocking_groups(self, budget: Steps = default_budget) -> Blocking {
   claim every group in listed(result) { @is_minimal_blocker(as_group(group)) }
   claim is_in_order(listed(result))
+  claim terminates
   claim if result is :complete(all) {
     every group: Group {
       if @is_minimal_blocker(group) {

@@ -11,6 +11,8 @@ pub type Mattering =
 
 // The members to keep waiting for, which is safe whether or not the answer is exact.
 pub fn Mattering.members(self) -> read Set<Text> {
+  claim self is :exactly(names) | :at_most(names) and identical(result, names)
+
   match self {
     :exactly(names) | :at_most(names) => names
   }
@@ -44,6 +46,10 @@ pub fn Tally.who_matters(self, budget: Steps = default_budget) -> Mattering {
   claim every name in result.members() { appears_in(name, @rule) and @reply_of(name) is none }
   claim if @verdict() != :open { result is :exactly(names) and names.is_empty() }
 
+  // Nor am I left with an open vote and nobody to wait for.
+  claim if @verdict() == :open { not result.members().is_empty() }
+  claim terminates
+
   passes = @formula_for(:yes, @members)
   var work = Budget(budget)
   influence = find_influence(passes, @members.size, edit work)
@@ -76,6 +82,13 @@ pub fn Tally.who_matters(self, budget: Steps = default_budget) -> Mattering {
       all_votes_hold(passes, votes_for(:yes, as_group(@not_against), @members))
     }
   }
+
+  prove if @verdict() == :open { passes is not :settled(_) } by {
+    prove @could_end_with(as_group(@in_favor)) and @could_end_with(as_group(@not_against))
+  }
+
+  proof someone_has_a_say(passes, @members.size)
+  prove every number in influence.members { names.has(@members.key_at(number)) }
 
   if influence.is_exact { :exactly(names) } else { :at_most(names) }
 }

@@ -26,6 +26,8 @@ pub fn check_overlap(first: Rule, second: Rule, budget: Steps = default_budget) 
     every one: Group, other: Group { not is_split(first, second, one, other) }
   }
 
+  claim terminates
+
   // The rules always overlap if every group that passes the first also blocks the second.
   numbered = first.members().union(second.members())
   passes_first = Tally(first).formula_for(:yes, numbered)

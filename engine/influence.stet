@@ -160,6 +160,38 @@ proof fn tips_if_split(
   more_votes_hold(without_vote, tie.with_item_at(member, false), tie)
 }
 
+// If every member were ignored, their votes could be taken away one by one, down to none.
+pub proof fn someone_has_a_say(formula: Formula, count: Int) {
+  require is_numbered_below(formula, count) and 0 <= count <= Size.max_items()
+  claim formula is :settled(_) or any member in 0..count { not ignores(formula, member) }
+
+  if formula is not :settled(_) and every member in 0..count { ignores(formula, member) } {
+    holds_without_first(formula, count, count)
+    needs_a_vote(formula, all_but_first(count, count))
+  }
+}
+
+spec fn all_but_first(dropped: Int, count: Int) -> [Bool] {
+  range_list(0, count).map(member => member >= dropped)
+}
+
+proof fn holds_without_first(formula: Formula, dropped: Int, count: Int) {
+  require is_numbered_below(formula, count) and 0 <= dropped <= count <= Size.max_items()
+  require formula is not :settled(_) and every member in 0..count { ignores(formula, member) }
+  claim holds(formula, all_but_first(dropped, count))
+
+  if dropped == 0 {
+    all_votes_hold(formula, all_but_first(0, count))
+  } else {
+    holds_without_first(formula, dropped - 1, count)
+    prove keeps_others(
+      all_but_first(dropped - 1, count),
+      all_but_first(dropped, count),
+      dropped - 1,
+    )
+  }
+}
+
 proof fn ignores_unmentioned(formula: Formula) {
   claim every member: Int { mentions(formula, member) or ignores(formula, member) }
 }

@@ -59,7 +59,7 @@ fn marks_each_once(formula: Formula, edit seen: [Bool]) -> Bool {
 }
 
 fn every_term_can_tip(formula: Formula, count: ProofOnly<Size>) -> Bool {
-  proved require is_numbered_below(formula, count) and count <= 1 << 48
+  proved require is_numbered_below(formula, count) and count <= Size.max_items()
   proved require every member: Int { places(formula, member) <= 1 }
   claim if formula is :settled(_) { result }
   claim if result { everyone_has_influence(formula, count) }

@@ -4,7 +4,7 @@ part of influence
 
 // Terms that can each be made to hold or not, by `count` votes, without a change to any other.
 spec fn are_separate(terms: [Term], count: Int) -> Bool {
-  0 <= count <= 1 << 48
+  0 <= count <= Size.max_items()
     and (every term in terms {
       term.formula is not :settled(_) and is_numbered_below(term.formula, count)
     })
