@@ -73,3 +73,18 @@ test "a rule accepts the same groups as the model" (seed: u64) {
     expect rule.is_satisfied_by(model.names_in(group)) == plain.accepts(group)
   }
 }
+
+test "a refusal says what's wrong with the rule" {
+  cases: List<(quorum.RuleError, Text)> = [
+    (:negative_weight(-2), "a weight can't be negative, but one is -2"),
+    (:total_weight_overflows, "a threshold's weights add up to more than an Int holds"),
+    (:needs_nobody(0), "a threshold of 0 would pass with nobody's agreement"),
+    (
+      :out_of_reach(quorum.Shortfall { need: 3, total: 2 }),
+      "a threshold of 3 can't be reached with a total of 2",
+    ),
+    (:too_deep, "thresholds are nested more than 1000 deep"),
+  ]
+
+  for (error, message) in cases { expect "{error}" == message }
+}

@@ -75,3 +75,29 @@ test "the verdict follows the model through repeated, changed and stray replies"
     expect before == :open or tally.verdict() == before
   }
 }
+
+test "a refused reply's message names the member" {
+  expect "{quorum.ReplyError.unknown_member("z")}" == "z isn't a member of the rule"
+  expect "{quorum.ReplyError.changed_reply("a")}"
+    == "a has already given the opposite reply, which stands"
+}
+
+test "a member who weighs nothing may reply, and is never waited for" {
+  parts = [quorum.member("voter").weighing(1), quorum.member("observer").weighing(0)]
+  var tally = Tally(quorum.weighted_majority(parts))
+  expect tally.who_matters(budget: 0) == :exactly(Set.of(["voter"]))
+  reply = each(Reply.all)
+  tally.record("observer", reply)
+  expect tally.reply_of("observer") == reply and tally.verdict() == :open
+}
+
+test "any text is a name, and names that only look alike are different members" {
+  names = ["", " ", "\u{e9}", "e\u{301}", "\u{c9}"]
+  var tally = Tally(all_of(names.map(name => quorum.member(name))))
+  for name in names {
+    expect tally.verdict() == :open
+    tally.record(name, :yes)
+  }
+
+  expect tally.verdict() == :passed
+}
