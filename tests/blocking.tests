@@ -43,6 +43,24 @@ test "a list that's too long for the budget says so" {
   expect member("a").blocking_groups(budget: 0) == :unfinished([])
 }
 
+test "an unfinished list can lack the smallest group, which a complete one has first" {
+  rule = all_of([majority(nodes(0, 9)), member("auditor")])
+  :unfinished(some_groups) = rule.blocking_groups(budget: 10_000) else panic("the wrong case")
+  expect some_groups.size > 0 and some_groups.all(group => group.size == 5)
+  :complete(found) = rule.blocking_groups() else panic("the wrong case")
+  expect found.size == 127 and found[0] == Set.of(["auditor"])
+
+  // README.md offers this way to ask about one group.
+  expect not rule.is_satisfied_by(rule.members().difference(Set.of(["auditor"])))
+}
+
+// Reaching the one group takes about 20,000 steps, and trying it without each member 10,000 more.
+test "showing that a group needs all its members counts against the budget" {
+  rule = any_of(nodes(0, 100))
+  expect rule.blocking_groups(budget: 25_000) == :unfinished([])
+  expect rule.blocking_groups(budget: 35_000) == :complete([rule.members()])
+}
+
 test "it agrees with trying every group, and lists each once" (seed: u64) {
   vote = model.random_vote(seed)
   expected = vote.model.blocking_groups(vote.replies)

@@ -36,6 +36,13 @@ test "a large rule with no repeated member needs no search" {
   expect Tally(rule).who_matters(budget: 0) == :exactly(rule.members())
 }
 
+// Finding one tie takes about 5,000 steps, and trying the other members on it 10,000 more.
+test "one tie confirms a member's peers, and that counts against the budget" {
+  rule = all_of(nodes(0, 100) + [member("node0")])
+  expect Tally(rule).who_matters(budget: 10_000) == :at_most(rule.members())
+  expect Tally(rule).who_matters(budget: 20_000) == :exactly(rule.members())
+}
+
 // Random rules tend to repeat a member, which rules that shortcut out.
 test "every weighting of four members agrees with the model" {
   for code in 0..5 * 5 * 5 * 5 {

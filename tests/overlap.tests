@@ -57,6 +57,14 @@ test "a check that runs out of budget says so" {
   expect check_overlap(any_line(6, 6, 1), any_line(6, 1, 6), budget: 1_000) == :unfinished
 }
 
+test "a counterexample keeps spare members if the budget runs out while it's trimmed" {
+  anyone = quorum.any_of(nodes(0, 100))
+  :disjoint(_, spare) =
+    check_overlap(member("a"), anyone, budget: 1_000) else panic("the wrong case")
+  :disjoint(_, least) = check_overlap(member("a"), anyone) else panic("the wrong case")
+  expect spare.size > 90 and least.size == 1
+}
+
 fn random_pair(seed: u64) -> (Model, Model) {
   var rng = random.new(seed)
   first = model.random_model(edit rng)

@@ -1,0 +1,85 @@
+// Checks what README.md says of the default budget, at full size. No proof covers this, since a
+// search that gave up at once would meet every claim.
+import quorum { Rule, RuleError, Tally, all_of, any_of, check_overlap, majority, member, weighted }
+
+type Untrue { sentence: Text }
+
+fn nodes(from: Int, to: Int) -> List<Rule> {
+  List.filled_by(to - from, at => member("node{from + at}"))
+}
+
+fn confirm(sentence: Str, is_true: Bool) {
+  if not is_true { fail Untrue { sentence } }
+}
+
+fn two_thirds_of_stake(count: Int) -> Rule fails RuleError {
+  parts = List.filled_by(count, at => member("node{at}").weighing(1_000_000_000 / (at + 10)))
+  weighted(parts.sum(part => part.weight) * 2 / 3 + 1, parts)
+}
+
+fn check_overlaps() {
+  for rule in [majority(nodes(0, 100_000)), two_thirds_of_stake(100_000)] {
+    confirm("100,000 members overlap", check_overlap(rule, rule) is :always)
+  }
+
+  split = check_overlap(majority(nodes(0, 3_001)), majority(nodes(0, 3_003)))
+  confirm(
+    "two majorities of 3,000 split",
+    split is :disjoint(one, other) and one.size == 1_501 and other.size == 1_502,
+  )
+
+  before = majority(nodes(0, 100))
+  after = majority(nodes(50, 150))
+  joint = all_of([before, after])
+  confirm("a joint rule overlaps its first half", check_overlap(joint, before) is :always)
+  confirm("a joint rule overlaps its second half", check_overlap(joint, after) is :always)
+
+  var rows = List<Rule>(), columns = List<Rule>()
+  for line in 0..10 {
+    rows.push(all_of(nodes(10 * line, 10 * line + 10)))
+    columns.push(all_of(List.filled_by(10, row => member("node{10 * row + line}"))))
+  }
+
+  confirm("rows cross columns", check_overlap(any_of(rows), any_of(columns)) is :always)
+}
+
+fn check_blocking() {
+  listing = majority(nodes(0, 101)).blocking_groups()
+  confirm(
+    "about 1,800 groups of a majority of 101 are listed",
+    listing is :unfinished(groups) and 1_750 <= groups.size < 1_850,
+  )
+
+  audited = all_of([majority(nodes(0, 21)), member("auditor")]).blocking_groups()
+  confirm(
+    "27,605 groups of 11 are listed, and not the auditor",
+    audited is :unfinished(found) and found.size == 27_605 and found.all(group => group.size == 11),
+  )
+}
+
+// A search recurses once for each member that it decides, and then into the rule. This rule takes
+// it nearly as deep as the default budget can, with the deepest nesting at the bottom.
+fn check_stack() {
+  var nested = member("last")
+  for _ in 1..quorum.max_nesting { nested = weighted(1, [nested.weighing(1)]) }
+  rule = all_of(nodes(0, 3_500) + [nested])
+  confirm(
+    "a deep search finds its split",
+    check_overlap(rule, member("other")) is :disjoint(one, _) and one.size == 3_501,
+  )
+
+  repeated = all_of(nodes(0, 3_500) + [member("node0"), nested])
+  confirm(
+    "a deep search for who matters returns",
+    Tally(repeated).who_matters().members().size == 3_501,
+  )
+
+  either = any_of(nodes(0, 3_500) + [nested])
+  confirm("a deep search for blocking groups stops", either.blocking_groups() == :unfinished([]))
+}
+
+fn main() {
+  check_overlaps()
+  check_blocking()
+  check_stack()
+}
