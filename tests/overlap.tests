@@ -57,6 +57,12 @@ test "a check that runs out of budget says so" {
   expect check_overlap(any_line(6, 6, 1), any_line(6, 1, 6), budget: 1_000) == :unfinished
 }
 
+test "both rules count against the budget" {
+  large = majority(nodes(0, 1_000))
+  expect check_overlap(large, member("a"), budget: 500) == :unfinished
+  expect check_overlap(member("a"), large, budget: 500) == :unfinished
+}
+
 test "a counterexample keeps spare members if the budget runs out while it's trimmed" {
   anyone = quorum.any_of(nodes(0, 100))
   :disjoint(_, spare) =
