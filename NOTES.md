@@ -7,17 +7,23 @@
 - **Does "who can still matter" have a budget?** The spec gives it none, but with weights or repeated
   members an exact answer can take exponential time. So it takes a budget too. If that runs out, the
   answer says so, and includes the members that it couldn't rule out.
+- **Should a list of blocking groups that's cut short have the smallest ones?** The spec only asks for
+  minimal groups within a budget, so it needn't, and README.md warns of that. Searching by size would
+  find a lone veto first, but would list fewer groups for the same budget.
 
 ## Rules that must always hold
 1. A vote has passed just when the members who said yes satisfy the rule, and has failed just when no
    replies from the others could make it pass.
 2. Once I'm told passed or failed, no later reply changes that.
 3. A member who replies again is still counted once.
-4. I'm never told to stop waiting for a member whose reply could change the outcome.
+4. I'm never told to stop waiting for a member whose reply could change the outcome. Nor am I
+   told to wait for one who has replied, or for anyone after a verdict. If the answer is exact, each
+   member in it could change the outcome.
 5. Two groups that I'm shown as a counterexample share no member, and each satisfies its rule.
 6. A group that I'm shown as blocking does block, and needs every one of its members to do so.
 7. A check that didn't finish says so. I'm never told that two rules always overlap, or that a list
    of blocking groups is complete, when it isn't so.
+8. No weights that a rule accepts make a sum overflow.
 
 ## Other rules
 - A member who's listed twice in one threshold counts twice there, as in any other two places.
@@ -27,7 +33,6 @@
 - Replies that arrive after the verdict are still recorded.
 - A tally's blocking groups have only members who haven't replied. So a vote that has passed has no
   groups, and one that has failed has just the empty group.
-- An unfinished list of blocking groups may lack groups that are smaller than those it has.
 - A counterexample's groups are trimmed with what's left of the budget, so they may have spare members
   if it runs out then.
 - Members are listed in the order that they first appear in the rule. In a counterexample, that's the

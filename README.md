@@ -48,7 +48,7 @@ demo/main.stet is a longer example.
 | `Tally(rule)`, `tally.record(name, reply)`, `tally.reply_of(name)` | A vote, whose replies are `:yes` or `:no`. |
 | `tally.verdict()` | `:passed`, `:failed` or `:open`. |
 | `tally.who_matters(budget)` | The members whose reply could still decide the vote: `:exactly(names)`, or `:at_most(names)` if the budget ran out. `.members()` gives the names of either. |
-| `rule.blocking_groups(budget)`, `tally.blocking_groups(budget)` | The minimal groups that can make the vote fail, smallest first: `:complete(groups)` or `:unfinished(groups)`. |
+| `rule.blocking_groups(budget)`, `tally.blocking_groups(budget)` | The minimal groups that can make the vote fail. `:complete(groups)` has them all, smallest first. `:unfinished(groups)` has those that were found, and may lack the smallest (see Budgets). |
 | `check_overlap(first, second, budget)` | `:always` if groups that satisfy the two rules must share a member, `:disjoint(one, other)` with two that don't, or `:unfinished`. |
 
 Building a rule fails with a `RuleError` if a threshold is below 1 or above its total weight, if a
@@ -59,16 +59,23 @@ weight is negative or the total overflows an Int, or if thresholds nest more tha
 The last three questions can take exponential time, so each has a budget. It counts visits to a
 threshold or a member, so an answer doesn't depend on the machine. Leave it out for the default of 10
 million steps. Using all of those took under half a second and about 250 MB in our trials, or 1.5
-seconds and 500 MB with nesting near the limit. Both grow with the budget. The default is enough to:
+seconds and 500 MB with nesting near the limit. Both grow with the budget, and 200 million steps
+took 5 GB. The default is enough to:
 
 - show that a majority or two thirds of a stake overlaps with itself, among 100,000 members
 - find a split between two majorities of 3,000
 - check a joint rule of two majorities of 100 against one of them, or the rows of a 10 by 10 grid
   against its columns
-- list about 2,000 blocking groups of a majority of 101.
+- list about 1,800 blocking groups of a majority of 101.
 
 Rules of different shapes with many uneven weights, such as a joint rule over 100 stakes, can be left
 unfinished.
+
+**An unfinished list of blocking groups may lack the smallest ones.** It's sorted by size, but the
+search doesn't find groups in that order. For a rule that needs both a majority of 21 and one auditor,
+the default budget lists 27,605 groups of 11, and not the auditor, who can block alone. So only a
+`:complete` list tells you how few members can block. To ask whether one group blocks a rule, which
+needs no budget, use `not rule.is_satisfied_by(rule.members().difference(group))`.
 
 ## What's proved
 These hold for every rule, set of replies and budget, whenever the call returns.
@@ -79,16 +86,38 @@ These hold for every rule, set of replies and budget, whenever the call returns.
   fails however they reply. No later reply changes either.
 - A repeated reply changes nothing. A reply is refused just when it's a stranger's or a changed one.
 - `who_matters` never leaves out a member whose reply could decide the vote, even if the budget ran
-  out. It never lists a stranger or a member who has replied, and after a verdict it's `:exactly`
-  nobody. For each member in an `:exactly`, the others can reply so that its reply decides the vote.
-  An open vote always lists someone.
-- Every blocking group that's listed does block, and needs each of its members. A `:complete` list
-  has every such group. No group is listed twice, or after a larger one.
+  out. For each member in an `:exactly`, the others can reply so that its reply does decide it.
+- `who_matters` never lists a stranger or a member who has replied. It lists someone while the vote
+  is open, and `:exactly` nobody after a verdict.
+- Every blocking group that's listed, for a rule or a tally, does block, and needs each of its
+  members. No group is listed twice, or after a larger one. A `:complete` list has every such group.
 - If `check_overlap` says `:always`, no two disjoint groups satisfy the rules. The two groups of a
   `:disjoint` share no member and satisfy their rules.
-- Every search ends.
-- No sum of weights overflows, no index is out of range, and the package never calls `panic`.
 
-**Only tested,** mostly against a model that tries every group of seven members: that a
-counterexample has no spare members, which error a refusal gives, that the deepest rule fits on the stack, and
-that the searches finish on ordinary rules and stop at their budget on others.
+It's also proved that every search ends, that no sum of weights overflows, and that no index is out
+of range. The package never calls `panic`.
+
+**Where the proofs stop.** They say that an answer is right, and not that you'll get one: a search
+that always said that its budget had run out would meet them. Nor do they limit time, memory or the
+stack, or rule out a panic inside the standard library, such as for a Set that's full.
+
+**Checked at run time.** `stet add` reports 17 guards that could panic, and takes about half a minute
+to prove the others.
+
+- 15 are recursive calls, which panic if the stack runs out. 13 of those follow a rule's nesting,
+  which is at most 1,000 deep. The other two are the searches, which go one level deeper for each
+  member that they decide. That's under 4,500 levels with the default budget, and a native build
+  has run 20,000. A smaller stack, such as a browser's, hasn't been tried.
+- 2 count the places in a rule, one by one, and would only overflow after 2^63 of them.
+
+**Only tested:**
+
+- that the searches finish on ordinary rules, including those under Budgets, and stop at their budget
+  on others
+- that the deepest nesting, and a search that's 3,500 levels deep, fit on the stack
+- that a counterexample has no spare members, if the budget lasts
+- the order of the members in a group
+- which error a refusal gives, and its message.
+
+The tests also compare each answer with a model that tries every group of seven members, as a check
+that the claims say what they should.
