@@ -105,6 +105,7 @@ pub fn Tally.verdict(self) -> Verdict {
         and (if satisfies(group, @rule) { satisfies(as_group(@not_against), @rule) })
     }
   } by {
+    // One step for each of the two bounds.
     larger_group_satisfies(@rule, as_group(@in_favor), group)
     larger_group_satisfies(@rule, group, as_group(@not_against))
   }

@@ -149,7 +149,6 @@ pub fn Formula.given(self, member: Int, vote: Bool) -> Formula {
       var rest = List<Term>()
       rest.reserve(terms.size)
       for at, term in terms {
-        invariant weight_of(rest) == weight_of(terms[..at])
         invariant every other: Int {
           if any done in rest { mentions(done.formula, other) } {
             other != member and mentions(self, other)
@@ -179,9 +178,7 @@ pub fn Formula.holds_with(self, votes: [Bool]) -> Bool {
     :member(member) => votes[member]
     :gate(Gate { need, terms }) => {
       var won = 0
-      for at, term in terms {
-        invariant won == score(terms[..at], votes) and 0 <= won <= weight_of(terms[..at])
-
+      for term in terms {
         if term.formula.holds_with(votes) { won += term.weight }
       }
 

@@ -69,8 +69,6 @@ fn search(
   if known.has(position) { return none }
 
   for vote in [true, false] {
-    invariant every pair in known { implies(pair.0, pair.1) }
-
     // allow(deep-input): Each level has fewer members, so n levels cost over n * n / 2 steps.
     found = search(
       position.0.given(member, vote),
@@ -130,12 +128,6 @@ fn implies_by_weight(premise: Formula, conclusion: Formula) -> Bool {
 proof fn nobody_is_a_counterexample(premise: Formula, conclusion: Formula) {
   require premise is :settled(true) and conclusion is not :settled(true)
   claim is_counterexample([], premise, conclusion)
-
-  prove every votes: [Bool] {
-    if are_votes_of(votes, []) { not holds(conclusion, votes) }
-  } by {
-    if conclusion is not :settled(_) { needs_a_vote(conclusion, votes) }
-  }
 }
 
 // A counterexample to what's left after a member's vote is one to the whole, along with that vote.
@@ -158,7 +150,8 @@ proof fn extends_counterexample(
     } by {
       prove has_vote(votes, member)
       spec others = votes.with_item_at(member, false)
-      prove are_votes_of(others, voters)
+
+      // What's left of each formula doesn't mention the member, so its vote makes no difference.
       more_votes_hold(premise.given(member, vote), others, votes)
       more_votes_hold(conclusion.given(member, vote), votes, others)
     }

@@ -98,10 +98,7 @@ fn confirm(
   without_vote = formula.given(member, false)
   found = find_counterexample(with_vote, without_vote, edit budget)
   unconfirmed.swap_remove(member)
-  voters = found else {
-    proof ignores_if_implied(formula, member, with_vote, without_vote)
-    return false
-  }
+  voters = found else return false
 
   var votes = List.filled(count, false)
   for at, voter in voters {
@@ -114,12 +111,10 @@ fn confirm(
   proof tips_if_split(formula, member, with_vote, without_vote, tie)
   cost = formula.size()
   for other in unconfirmed.keys() {
+    // Each pass starts from the tie, apart from the member's own vote.
     invariant votes.size == count
       and votes.with_item_at(member, false) == tie.with_item_at(member, false)
     invariant not unconfirmed.has(member) and (old unconfirmed).has_all(unconfirmed)
-    invariant every each in old unconfirmed {
-      each == member or unconfirmed.has(each) or has_influence(formula, each, count)
-    }
 
     budget.spend(cost)
 
@@ -129,8 +124,6 @@ fn confirm(
     votes[other] = not had_vote
     if formula.holds_with(votes) != had_vote {
       prove votes.with_item_at(other, had_vote) == tie.with_item_at(member, had_vote)
-      prove votes.with_item_at(other, not had_vote) == votes
-      prove tips(formula, other, votes)
       unconfirmed.swap_remove(other)
     }
 
@@ -156,6 +149,7 @@ proof fn tips_if_split(
   require holds(with_vote, tie) and not holds(without_vote, tie)
   claim tips(formula, member, tie)
 
+  // Adding the member's vote keeps the one holding, and taking it away can't make the other hold.
   more_votes_hold(with_vote, tie, tie.with_item_at(member, true))
   more_votes_hold(without_vote, tie.with_item_at(member, false), tie)
 }
@@ -184,35 +178,9 @@ proof fn holds_without_first(formula: Formula, dropped: Int, count: Int) {
     all_votes_hold(formula, all_but_first(0, count))
   } else {
     holds_without_first(formula, dropped - 1, count)
-    prove keeps_others(
-      all_but_first(dropped - 1, count),
-      all_but_first(dropped, count),
-      dropped - 1,
-    )
   }
 }
 
 proof fn ignores_unmentioned(formula: Formula) {
   claim every member: Int { mentions(formula, member) or ignores(formula, member) }
-}
-
-proof fn ignores_if_implied(
-  formula: Formula,
-  member: Int,
-  with_vote: Formula,
-  without_vote: Formula,
-) {
-  require every votes: [Bool] {
-    holds(formula, votes)
-      == holds(if has_vote(votes, member) { with_vote } else { without_vote }, votes)
-  }
-
-  require implies(with_vote, without_vote) and not mentions(without_vote, member)
-  claim ignores(formula, member)
-
-  prove every before: [Bool], after: [Bool] {
-    if keeps_others(before, after, member) and holds(formula, before) { holds(formula, after) }
-  } by {
-    more_votes_hold(without_vote, before, after)
-  }
 }

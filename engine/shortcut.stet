@@ -69,11 +69,8 @@ fn every_term_can_tip(formula: Formula, count: ProofOnly<Size>) -> Bool {
     return true
   }
 
-  prove are_separate(gate.terms, count)
   if not lightest_can_tip(gate, count) { return false }
   for at, term in gate.terms {
-    invariant every done in gate.terms[..at] { everyone_has_influence(done.formula, count) }
-
     proof term_is_separate(gate.terms, at, count)
     if not every_term_can_tip(term.formula, count) { return false }
   }

@@ -28,6 +28,8 @@ proof fn ends_as_voted(tally: Tally, passes: Formula, votes: [Bool]) {
   claim tally.could_end_with(ending) and satisfies(ending, tally.rule) == holds(passes, votes)
 
   more_votes_hold(passes, votes, votes_for(:yes, ending, tally.members))
+
+  // The two agree on everyone who has yet to reply, so it goes the other way too.
   more_votes_hold(passes, votes_for(:yes, ending, tally.members), votes)
 }
 
@@ -44,7 +46,7 @@ proof fn influence_matters(tally: Tally, passes: Formula, number: Int) {
     spec with_vote = votes.with_item_at(number, true)
     spec without_vote = votes.with_item_at(number, false)
     ends_as_voted(tally, passes, with_vote)
-    ends_as_voted(tally, passes, without_vote)
+    ends_as_voted(tally, passes, without_vote)  // This is the ending that fails.
     prove tally.hinges_on(name, tally.ending_with(with_vote), tally.ending_with(without_vote))
   }
 }

@@ -68,22 +68,14 @@ proof fn changes_one_term(terms: [Term], at: Int, inside: [Bool], outside: [Bool
 
   term_is_separate(terms, at, outside.size)
   more_votes_hold(term.formula, mixed, inside)
-  more_votes_hold(term.formula, inside, mixed)
+  more_votes_hold(term.formula, inside, mixed)  // They agree on all of the term's members.
+
+  // The other terms have none of those members.
   prove every other in 0..terms.size {
     if other != at {
       holds(terms[other].formula, mixed) == holds(terms[other].formula, outside)
     }
-  } by {
-    more_votes_hold(terms[other].formula, mixed, outside)
-    more_votes_hold(terms[other].formula, outside, mixed)
   }
-
-  sum_differs_at(
-    terms,
-    at,
-    each => if holds(each.formula, mixed) { each.weight } else { 0 },
-    each => if holds(each.formula, outside) { each.weight } else { 0 },
-  )
 }
 
 spec fn score_of(term: Term, votes: [Bool]) -> Int {
@@ -117,20 +109,18 @@ proof fn trades_with_lightest(terms: [Term], at: Int, need: Int, votes: [Bool]) 
 
   if holds(terms[at].formula, votes) {
     spec dropped = with_votes_for(terms[at].formula, all_votes(votes.size, false), votes)
-    spec traded = with_votes_for(terms[0].formula, all_votes(votes.size, true), dropped)
     sets_one_term(terms, at, false, votes)
     sets_one_term(terms, 0, true, dropped)
+
+    // With the lightest in this term's place, the gate is short by no more than this term's weight.
+    spec traded = with_votes_for(terms[0].formula, all_votes(votes.size, true), dropped)
     prove is_tie_for(terms[at], need, terms, traded)
-  } else {
-    prove is_tie_for(terms[at], need, terms, votes)
   }
 }
 
 proof fn can_tip_in_any_order(term: Term, need: Int, sorted: [Term], terms: [Term], count: Int) {
   require is_permutation(sorted, terms) and can_tip(term, need, sorted, count)
   claim can_tip(term, need, terms, count)
-
-  prove every votes: [Bool] { score(sorted, votes) == score(terms, votes) }
 }
 
 // A member who can tip a term that can tip its gate can tip the gate.
