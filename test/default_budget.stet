@@ -2,7 +2,7 @@
 // search that gave up at once would meet every claim.
 import quorum { Rule, RuleError, Tally, all_of, any_of, check_overlap, majority, member, weighted }
 
-type Untrue { sentence: Text }
+data Untrue { sentence: Text }
 
 fn nodes(from: Int, to: Int) -> List<Rule> {
   List.filled_by(to - from, at => member("node{from + at}"))
