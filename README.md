@@ -101,8 +101,8 @@ of range. The package never calls `panic`.
 that always said that its budget had run out would meet them. Nor do they limit time, memory or the
 stack, or rule out a panic inside the standard library, such as for a Set that's full.
 
-**Checked at run time.** `stet add` reports 17 guards that could panic, and takes about half a minute
-to prove the others.
+**Checked at run time.** `stet add` reports 17 guards that could panic, and proves the others. That
+takes up to half a minute, as does your program's first `stet prove`.
 
 - 15 are recursive calls, which panic if the stack runs out. 13 of those follow a rule's nesting,
   which is at most 1,000 deep. The other two are the searches, which go one level deeper for each
@@ -121,3 +121,6 @@ to prove the others.
 
 The tests also compare each answer with a model that tries every group of seven members, as a check
 that the claims say what they should.
+
+After changing a proof, run slow/importer.sh, which proves and runs the example above in a program
+that has added the package. The other checks don't cover that.

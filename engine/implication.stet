@@ -138,7 +138,8 @@ proof fn extends_counterexample(
   member: Int,
   vote: Bool,
 ) {
-  require mentions(premise, member)
+  require mentions(premise, member) and Int.min_value() <= member <= Int.max_value()
+  require every voter in voters { Int.min_value() <= voter <= Int.max_value() }
   require is_counterexample(voters, premise.given(member, vote), conclusion.given(member, vote))
   claim is_counterexample(if vote { voters + [member] } else { voters }, premise, conclusion)
 

@@ -145,7 +145,7 @@ proof fn tips_if_split(
       == holds(if has_vote(votes, member) { with_vote } else { without_vote }, votes)
   }
 
-  require 0 <= member < tie.size
+  require 0 <= member < tie.size <= Size.max_items()
   require holds(with_vote, tie) and not holds(without_vote, tie)
   claim tips(formula, member, tie)
 

@@ -22,7 +22,7 @@ spec fn Tally.ending_with(self, votes: [Bool]) -> Group {
 }
 
 proof fn ends_as_voted(tally: Tally, passes: Formula, votes: [Bool]) {
-  require says_who_passes(passes, tally)
+  require says_who_passes(passes, tally) and votes.size <= Size.max_items()
 
   spec ending = tally.ending_with(votes)
   claim tally.could_end_with(ending) and satisfies(ending, tally.rule) == holds(passes, votes)

@@ -55,6 +55,7 @@ proof fn term_is_separate(terms: [Term], at: Int, count: Int) {
 // New votes for one term's members change that term, and no other.
 proof fn changes_one_term(terms: [Term], at: Int, inside: [Bool], outside: [Bool]) {
   require are_separate(terms, outside.size) and 0 <= at < terms.size
+  require inside.size == outside.size
 
   spec term = terms[at]
   spec mixed = with_votes_for(term.formula, inside, outside)
