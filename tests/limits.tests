@@ -57,3 +57,13 @@ test "the default budget finds a split among a thousand members" {
 
   expect one.size == 501 and other.size == 502 and not one.has_any(other)
 }
+
+test "a hundred thousand members can be asked for the verdict after every reply" {
+  var tally = Tally(majority(nodes(0, 100_000)))
+  for at in 0..=50_000 {
+    expect tally.verdict() == :open
+    tally.record("node{at}", :yes)
+  }
+
+  expect tally.verdict() == :passed
+}
