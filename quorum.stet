@@ -5,6 +5,7 @@ pub module
 // A panic would end the caller's program, so every index and sum here and in engine/ is proved.
 must only panic explicitly
 
+import cost
 import ./engine/budget as budgets { Budget }
 import ./engine/influence {
   find_influence, has_influence, ignores, keeps_others, someone_has_a_say, tips,
@@ -97,6 +98,16 @@ pub spec fn appears_in(name: Str, rule: Rule) -> Bool {
   match rule.shape {
     :member(other) => other == name
     :threshold(_, parts) => any part in parts { appears_in(name, part.rule) }
+  }
+}
+
+// The number of places where a member is listed.
+pub spec fn times_listed(name: Str, rule: Rule) -> Int {
+  claim result >= 0
+
+  match rule.shape {
+    :member(other) => if other == name { 1 } else { 0 }
+    :threshold(_, parts) => parts.sum(part => times_listed(name, part.rule))
   }
 }
 

@@ -63,6 +63,9 @@ pub fn Tally.record(edit self, name: Str, reply: Reply) fails ReplyError {
   claim if fails or earlier is not none { identical(self, old self) }
   claim if (old self).verdict() != :open { @verdict() == (old self).verdict() }
 
+  // The work is for this member's own places, however many others there are.
+  claim cost.steps() <= 20 * (name.size + 1) + 100 * (@rule.nesting + 1) * times_listed(name, @rule)
+
   if not @members.has(name) { fail :unknown_member(name) }
   if @reply_of(name) is some(first) {
     if first != reply { fail :changed_reply(name) }
@@ -95,6 +98,9 @@ pub fn Tally.verdict(self) -> Verdict {
   claim (result == :failed) == every group: Group {
     if @could_end_with(group) { not satisfies(group, @rule) }
   }
+
+  // I can ask after every reply, however large the rule is.
+  claim cost.steps() <= 1
 
   prove @could_end_with(as_group(@in_favor)) and @could_end_with(as_group(@not_against))
 
