@@ -46,7 +46,7 @@ demo/main.stet is a longer example.
 | `weighted(need, parts)`, `weighted_majority(parts)` | The same with weights. A part is `rule.weighing(weight)`. |
 | `rule.is_satisfied_by(group)`, `rule.members()` | Whether a Set of names is enough, and everyone in the rule. |
 | `Tally(rule)`, `tally.record(name, reply)`, `tally.reply_of(name)` | A vote, whose replies are `:yes` or `:no`. |
-| `tally.verdict()` | `:passed`, `:failed` or `:open`. |
+| `tally.verdict()` | `:passed`, `:failed` or `:open`. It's kept up to date by `record`, so ask as often as you like. |
 | `tally.who_matters(budget)` | The members whose reply could still decide the vote: `:exactly(names)`, or `:at_most(names)` if the budget ran out. `.members()` gives the names of either. |
 | `rule.blocking_groups(budget)`, `tally.blocking_groups(budget)` | The minimal groups that can make the vote fail. `:complete(groups)` has them all, smallest first. `:unfinished(groups)` has those that were found, and may lack the smallest (see Budgets). |
 | `check_overlap(first, second, budget)` | `:always` if groups that satisfy the two rules must share a member, `:disjoint(one, other)` with two that don't, or `:unfinished`. |
@@ -85,6 +85,8 @@ These hold for every rule, set of replies and budget, whenever the call returns.
 - The verdict is passed just when the vote passes however the others reply, and failed just when it
   fails however they reply. No later reply changes either.
 - A repeated reply changes nothing. A reply is refused just when it's a stranger's or a changed one.
+- Asking for the verdict takes the same work for a rule of any size. A reply takes work only for its
+  member's own places, and the thresholds above them.
 - `who_matters` never leaves out a member whose reply could decide the vote, even if the budget ran
   out. For each member in an `:exactly`, the others can reply so that its reply does decide it.
 - `who_matters` never lists a stranger or a member who has replied. It lists someone while the vote
@@ -98,17 +100,17 @@ It's also proved that every search ends, that no sum of weights overflows, and t
 of range. The package never calls `panic`.
 
 **Where the proofs stop.** They say that an answer is right, and not that you'll get one: a search
-that always said that its budget had run out would meet them. Nor do they limit time, memory or the
-stack, or rule out a panic inside the standard library, such as for a Set that's full.
+that always said that its budget had run out would meet them. Nor do they limit a search's time,
+memory or the stack, or rule out a panic inside the standard library, such as for a Set that's full.
 
-**Checked at run time.** `stet add` reports 17 guards that could panic, and proves the others. That
+**Checked at run time.** `stet add` reports 20 guards that could panic, and proves the others. That
 takes up to half a minute, as does your program's first `stet prove`.
 
-- 15 are recursive calls, which panic if the stack runs out. 13 of those follow a rule's nesting,
+- 17 are recursive calls, which panic if the stack runs out. 15 of those follow a rule's nesting,
   which is at most 1,000 deep. The other two are the searches, which go one level deeper for each
   member that they decide. That's under 4,500 levels with the default budget, and a native build
   has run 20,000. A smaller stack, such as a browser's, hasn't been tried.
-- 2 count the places in a rule, one by one, and would only overflow after 2^63 of them.
+- 3 count the places in a rule, one by one, and would only overflow after 2^63 of them.
 
 **Only tested:**
 

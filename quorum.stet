@@ -17,7 +17,7 @@ import ./engine/formula {
   score, weight_of,
 }
 
-part tally, encoding, overlap, mattering, blocking, proofs/blocking, proofs/mattering
+part tally, count, encoding, overlap, mattering, blocking, proofs/blocking, proofs/mattering
 
 // How much work a search may do. A step is a visit to one threshold or member, so it doesn't depend
 // on the machine.
@@ -103,7 +103,7 @@ pub spec fn appears_in(name: Str, rule: Rule) -> Bool {
 
 // The number of places where a member is listed.
 pub spec fn times_listed(name: Str, rule: Rule) -> Int {
-  claim result >= 0
+  claim result >= 0 and (result > 0) == appears_in(name, rule)
 
   match rule.shape {
     :member(other) => if other == name { 1 } else { 0 }

@@ -22,10 +22,22 @@ pub type Tally {
   members: Set<Text>,
   in_favor: Set<Text>,
   not_against: Set<Text>,
+  count: Count,
+  places: Places,
 }
   claim every name: Text { @members.has(name) == appears_in(name, @rule) }
   claim every name in @in_favor { @not_against.has(name) }
   claim every name in @not_against { @members.has(name) }
+
+  // The running totals are never stale.
+  claim (@count.verdict() == :passed) == satisfies(as_group(@in_favor), @rule)
+  claim (@count.verdict() != :failed) == satisfies(as_group(@not_against), @rule)
+  claim identical(@count.rule, @rule)
+  claim shows_replies(@count, as_group(@in_favor), as_group(@not_against))
+  claim every place: Int, name: Text {
+    places_of(name, @places).has(place) == @count.has_place(place, name)
+  }
+  claim every name: Text { places_of(name, @places).size == times_listed(name, @rule) }
 
 // Whether the vote could end with a yes from this group, and a no from all the other members.
 pub spec fn Tally.could_end_with(self, group: Group) -> Bool {
@@ -42,8 +54,10 @@ pub fn Tally.new(take rule: Rule) -> Tally {
   claim result.verdict() == :open
 
   names = rule.members()
-  proof is_never_foregone(rule, SpecSet<Text>(), as_group(names))
-  Tally { rule, members: names, in_favor: Set(), not_against: names }
+  var places = Places()
+  count = Count(rule, 1, 0, edit places)
+  proof totals_are_right(count, SpecSet<Text>(), as_group(names))
+  Tally { rule, members: names, in_favor: Set(), not_against: names, count, places }
 }
 
 // Records a member's reply. Repeating it does nothing, and changing it is refused, since that could
@@ -77,6 +91,27 @@ pub fn Tally.record(edit self, name: Str, reply: Reply) fails ReplyError {
     :no => @not_against.swap_remove(name)
   }
 
+  places = @places.get(name) else never
+  for at, place in places {
+    invariant identical(@count.rule, @rule)
+    invariant every other: Int, whose: Text {
+      @count.has_place(other, whose) == (old @count).has_place(other, whose)
+    }
+
+    invariant every other: Int, whose: Text, shown: Reply? {
+      if @count.shows(other, whose, shown) {
+        if whose == name {
+          shown == reply or places[at..].has(other)
+        } else {
+          (old @count).shows(other, whose, shown)
+        }
+      }
+    }
+
+    @count.record(place, proof_only(name), reply)
+  }
+
+  proof totals_are_right(@count, as_group(@in_favor), as_group(@not_against))
   proof larger_group_satisfies(@rule, as_group(old @in_favor), as_group(@in_favor))
   proof larger_group_satisfies(@rule, as_group(@not_against), as_group(old @not_against))
   proof larger_group_satisfies(@rule, as_group(@in_favor), as_group(@not_against))
@@ -89,7 +124,7 @@ pub fn Tally.reply_of(self, name: Str) -> Reply? {
   none
 }
 
-// Decides as early as the replies allow. It takes time in proportion to the size of the rule.
+// Decides as early as the replies allow.
 pub fn Tally.verdict(self) -> Verdict {
   claim (result == :passed) == every group: Group {
     if @could_end_with(group) { satisfies(group, @rule) }
@@ -116,6 +151,5 @@ pub fn Tally.verdict(self) -> Verdict {
     larger_group_satisfies(@rule, group, as_group(@not_against))
   }
 
-  if @rule.is_satisfied_by(@in_favor) { return :passed }
-  if @rule.is_satisfied_by(@not_against) { :open } else { :failed }
+  @count.verdict()
 }
