@@ -67,3 +67,11 @@ test "a hundred thousand members can be asked for the verdict after every reply"
 
   expect tally.verdict() == :passed
 }
+
+test "the default budget limits the work when a wide rule is compared with a deep one" {
+  var deep = member("last")
+  for _ in 0..quorum.max_nesting - 1 { deep = weighted(1, [deep.weighing(1)]) }
+  wide = quorum.all_of(nodes(0, 2_000) + [deep])
+  expect check_overlap(wide, quorum.any_of([deep, member("other")])) is :disjoint(_, _)
+  expect check_overlap(wide, deep) == :always
+}
