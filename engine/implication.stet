@@ -1,8 +1,10 @@
 // Asks whether one formula holds whenever another does, and finds votes that show it if it doesn't.
 
+import cost
 import ./budget { Budget, OutOfBudget }
 import ./formula {
-  Formula, Gate, Term, has_vote, holds, mentions, more_votes_hold, needs_a_vote, score, weight_of,
+  Formula, Gate, Term, has_vote, holds, mentions, more_votes_hold, needs_a_vote, score, size_of,
+  weight_of,
 }
 
 pub spec fn implies(premise: Formula, conclusion: Formula) -> Bool {
@@ -92,6 +94,9 @@ fn search(
 fn implies_by_weight(premise: Formula, conclusion: Formula) -> Bool {
   claim if result { implies(premise, conclusion) }
   claim if premise is :settled(false) or conclusion is :settled(true) { result }
+
+  // The search pays for one pass, so a term's work can't depend on the conclusion's width or depth.
+  claim cost.steps() <= 100 * (size_of(premise) - 1) + 1
 
   if premise is :settled(false) or conclusion is :settled(true) { return true }
   if premise is :member(member) { return conclusion is :member(other) and other == member }

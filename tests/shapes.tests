@@ -1,0 +1,53 @@
+// Large rules of very different shapes over the same members, for test/work.sh.
+import quorum { Rule, RuleError, Tally, all_of, any_of, check_overlap, majority, member, weighted }
+import ./samples { any_line, federation, nodes, staked }
+
+pub type Shape = wide | wrapped | chain | ladder | pairs | overruled | stakes | federated | grid
+
+pub fn Shape.rule(self) -> Rule fails RuleError {
+  match self {
+    :wide => all_of(nodes(0, 2_000))
+    :wrapped => all_of([majority(nodes(10_000, 20_000))])
+    :chain => nest(_ => [])
+    :ladder => nest(level => [member("node{level}")])
+    :pairs => {
+      everyone = majority(nodes(0, 20_000))
+      any_of([everyone] + nodes(0, 10_000).map(lead => all_of([lead, member("auditor")])))
+    }
+    :overruled => {
+      // Only the owner matters. Either reply from one of the board makes the staff irrelevant.
+      board = nodes(10_000, 10_500)
+      backed = all_of([member("owner"), any_of([majority(nodes(0, 10_000))] + board)] + board)
+      any_of([member("owner"), backed])
+    }
+    :stakes => staked(1, 0, 1_000)
+    :federated => federation(500, 1_000)
+    :grid => any_line(50, 1, 50)
+  }
+}
+
+// The deepest nesting, where the levels take turns to need one of their parts and all of them.
+fn nest(others_at: fn(Int) -> List<Rule>) -> Rule fails RuleError {
+  var rule = member("last")
+  for level in 0..quorum.max_nesting {
+    parts = [rule.weighing(1)] + others_at(level).map(other => other.weighing(1))
+    rule = weighted(if level % 2 == 0 { 1 } else { parts.size }, parts)
+  }
+
+  rule
+}
+
+pub type Search = overlap(Shape) | who_matters | blocking_groups
+
+pub fn searches() -> List<Search> {
+  Shape.all.map(other => Search.overlap(other)) + [:who_matters, :blocking_groups]
+}
+
+pub fn run(search: Search, shape: Shape, budget: quorum.Steps) fails RuleError {
+  rule = shape.rule()
+  match search {
+    :overlap(other) => _ = check_overlap(rule, other.rule(), budget)
+    :who_matters => _ = Tally(rule).who_matters(budget)
+    :blocking_groups => _ = rule.blocking_groups(budget)
+  }
+}
