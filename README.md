@@ -58,8 +58,8 @@ weight is negative or the total overflows an Int, or if thresholds nest more tha
 ## Budgets
 The last three questions can take exponential time, so each has a budget. It counts visits to a
 threshold or a member, so an answer doesn't depend on the machine. Leave it out for the default of 10
-million steps. Using all of those took under half a second and about 250 MB in our trials, or 1.5
-seconds and 500 MB with nesting near the limit. Both grow with the budget, and 200 million steps
+million steps. Using all of those took up to half a second and 400 MB in our trials, or a
+second and 650 MB with nesting near the limit. Both grow with the budget, and 200 million steps
 took 5 GB. The default is enough to:
 
 - show that a majority or two thirds of a stake overlaps with itself, among 100,000 members
@@ -103,10 +103,10 @@ of range. The package never calls `panic`.
 that always said that its budget had run out would meet them. Nor do they limit a search's time,
 memory or the stack, or rule out a panic inside the standard library, such as for a Set that's full.
 
-**Checked at run time.** `stet add` reports 20 guards that could panic, and proves the others. That
+**Checked at run time.** `stet add` reports 19 guards that could panic, and proves the others. That
 takes up to half a minute, as does your program's first `stet prove`.
 
-- 17 are recursive calls, which panic if the stack runs out. 15 of those follow a rule's nesting,
+- 16 are recursive calls, which panic if the stack runs out. 14 of those follow a rule's nesting,
   which is at most 1,000 deep. The other two are the searches, which go one level deeper for each
   member that they decide. That's under 4,500 levels with the default budget, and a native build
   has run 20,000. A smaller stack, such as a browser's, hasn't been tried.
@@ -116,6 +116,7 @@ takes up to half a minute, as does your program's first `stet prove`.
 
 - that the searches finish on ordinary rules, including those under Budgets, and stop at their budget
   on others
+- that a search's work is in proportion to its budget and the size of the rules
 - that the deepest nesting, and a search that's 3,500 levels deep, fit on the stack
 - that a counterexample has no spare members, if the budget lasts
 - the order of the members in a group

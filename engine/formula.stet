@@ -3,12 +3,17 @@
 
 pub type Weight = Int where it >= 0
 
-pub type Formula = settled(Bool) | member(Int) | gate(Gate)
+// A search keeps many formulas, and Frozen keeps each of their terms small.
+pub type Formula = settled(Bool) | member(Int) | gate(Frozen<Gate>)
 
 // Holds when the terms that hold weigh at least `need`. Only a whole formula is ever settled, so a
 // gate holds with everyone's vote, and not with nobody's.
-// A search keeps many formulas, and Frozen takes a third off the size of each term.
-pub type Gate { pub readonly need: Int, pub readonly terms: Frozen<List<Term>> }
+pub type Gate {
+  pub readonly need: Int,
+  pub readonly terms: List<Term>,
+  // The searches ask for this many times in a pass, and finding it takes a step for each level.
+  first_member: Int,
+}
   claim 1 <= @need <= weight_of(@terms) <= Int.max_value()
   claim every term in @terms { term.weight > 0 and term.formula is not :settled(_) }
 
@@ -23,7 +28,7 @@ pub spec fn holds(formula: Formula, votes: [Bool]) -> Bool {
   match formula {
     :settled(value) => value
     :member(member) => has_vote(votes, member)
-    :gate(Gate { need, terms }) => {
+    :gate(Gate { need, terms, .. }) => {
       terms.sum(term => if holds(term.formula, votes) { term.weight } else { 0 }) >= need
     }
   }
@@ -133,7 +138,8 @@ pub fn gate(need: Int, take terms: List<Term>) -> Formula {
   if still_needed <= 0 { return :settled(true) }
   if still_needed > undecided { return :settled(false) }
   terms.retain(term => term.weight > 0 and term.formula is not :settled(_))
-  :gate(Gate { need: still_needed, terms: Frozen.of(terms) })
+  first_member = terms[0].formula.first_member() else never
+  :gate(Frozen.of(Gate { need: still_needed, terms, first_member }))
 }
 
 // What's left of the formula once one member's vote is known.
@@ -153,7 +159,7 @@ pub fn Formula.given(self, member: Int, vote: Bool) -> Formula {
   match self {
     :member(other) if other == member => :settled(vote)
     :member(_) | :settled(_) => self
-    :gate(Gate { need, terms }) => {
+    :gate(Gate { need, terms, .. }) => {
       var rest = List<Term>()
       rest.reserve(terms.size)
       for at, term in terms {
@@ -184,7 +190,7 @@ pub fn Formula.holds_with(self, votes: [Bool]) -> Bool {
   match self {
     :settled(value) => value
     :member(member) => votes[member]
-    :gate(Gate { need, terms }) => {
+    :gate(Gate { need, terms, .. }) => {
       var won = 0
       for term in terms {
         if term.formula.holds_with(votes) { won += term.weight }
@@ -216,7 +222,8 @@ fn Formula.add_members(self, edit found: Set<Int>) {
 }
 
 pub fn Formula.size(self) -> Int {
-  claim result == size_of(self) and result >= 1
+  claim result >= 1
+  claim result == size_of(self)
 
   var count = 1
   @count_terms(edit count)
@@ -224,6 +231,7 @@ pub fn Formula.size(self) -> Int {
 }
 
 fn Formula.count_terms(self, edit count: Int) {
+  claim count >= old count
   claim count == old count + size_of(self) - 1
 
   :gate(Gate { terms, .. }) = self else return
@@ -238,7 +246,7 @@ pub fn Formula.first_member(self) -> Int? {
   match self {
     :settled(_) => none
     :member(member) => member
-    :gate(Gate { terms, .. }) => (try terms.first()).formula.first_member()
+    :gate(Gate { first_member, .. }) => first_member
   }
 }
 

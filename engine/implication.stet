@@ -100,23 +100,24 @@ fn implies_by_weight(premise: Formula, conclusion: Formula) -> Bool {
 
   if premise is :settled(false) or conclusion is :settled(true) { return true }
   if premise is :member(member) { return conclusion is :member(other) and other == member }
-  :gate(Gate { need, terms }) = premise else return false
-  :gate(Gate { need: other_need, terms: others }) = conclusion else return false
+  :gate(Gate { need, terms, .. }) = premise else return false
+  :gate(Gate { need: other_need, terms: others, .. }) = conclusion else return false
 
   // This is the most that the premise's score can be ahead. A term adds all of its weight, unless
   // it brings along a term of the conclusion, each of which is only paired once.
   var lead = 0, next: Size = 0
   for at, term in terms {
+    invariant cost.steps() <= 100 * terms[..at].sum(done => size_of(done.formula))
     invariant 0 <= lead <= weight_of(terms[..at])
     invariant every votes: [Bool] {
       score(terms[..at], votes) - score(others[..next], votes) <= lead
     }
 
     first = term.formula.first_member() else return false
-    while next < others.size
-        and others[next].formula.first_member() is some(other)
-        and other < first {
-      next += 1
+    if next < others.size and starts_before(others[next], first) {
+      // Many terms may be tried against one gate, so this can't go through its terms one by one.
+      // Votes can put them out of order, but that only loses a pairing.
+      next += others[next..].partition_point(other => starts_before(other, first))
     }
 
     if next < others.size and implies_by_weight(term.formula, others[next].formula) {
@@ -128,6 +129,10 @@ fn implies_by_weight(premise: Formula, conclusion: Formula) -> Bool {
   }
 
   need - lead >= other_need
+}
+
+fn starts_before(term: Term, member: Int) -> Bool {
+  term.formula.first_member() is some(first) and first < member
 }
 
 proof fn nobody_is_a_counterexample(premise: Formula, conclusion: Formula) {

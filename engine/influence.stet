@@ -94,6 +94,9 @@ fn confirm(
     other == member or unconfirmed.has(other) or has_influence(formula, other, count)
   }
 
+  // What's left after a vote can be much smaller, so the search doesn't pay for this pass.
+  cost = formula.size()
+  budget.spend(cost)
   with_vote = formula.given(member, true)
   without_vote = formula.given(member, false)
   found = find_counterexample(with_vote, without_vote, edit budget)
@@ -109,7 +112,6 @@ fn confirm(
 
   spec tie = votes
   proof tips_if_split(formula, member, with_vote, without_vote, tie)
-  cost = formula.size()
   for other in unconfirmed.keys() {
     // Each pass starts from the tie, apart from the member's own vote.
     invariant votes.size == count

@@ -126,7 +126,10 @@ proof fn can_tip_in_any_order(term: Term, need: Int, sorted: [Term], terms: [Ter
 
 // A member who can tip a term that can tip its gate can tip the gate.
 proof fn influence_passes_up(formula: Formula, gate: Gate, at: Int, count: Int) {
-  require formula == :gate(gate) and are_separate(gate.terms, count) and 0 <= at < gate.terms.size
+  require formula is :gate(top)
+    and top == gate
+    and are_separate(gate.terms, count)
+    and 0 <= at < gate.terms.size
 
   spec term = gate.terms[at]
 
