@@ -80,8 +80,9 @@ needs no budget, use `not rule.is_satisfied_by(rule.members().difference(group))
 ## What's proved
 These hold for every rule, set of replies and budget, whenever the call returns.
 
-- Each way of building a rule gives one that means what the table says, and fails in just the cases
-  that are listed below it. No vote is decided before anyone has replied.
+- Each way of building a rule gives one that means what the table says, has just the members that it
+  was given, and fails in just the cases that are listed below the table.
+- No vote is decided before anyone has replied.
 - The verdict is passed just when the vote passes however the others reply, and failed just when it
   fails however they reply. No later reply changes either.
 - A repeated reply changes nothing. A reply is refused just when it's a stranger's or a changed one.

@@ -101,6 +101,13 @@ pub spec fn appears_in(name: Str, rule: Rule) -> Bool {
   }
 }
 
+// Even a member who weighs nothing stays a member, and so may reply.
+pub spec fn has_members_of(whole: Rule, rules: [Rule]) -> Bool {
+  every name: Text {
+    appears_in(name, whole) == any rule in rules { appears_in(name, rule) }
+  }
+}
+
 // The number of places where a member is listed.
 pub spec fn times_listed(name: Str, rule: Rule) -> Int {
   claim result >= 0 and (result > 0) == appears_in(name, rule)
@@ -158,6 +165,7 @@ pub proof fn larger_group_satisfies(rule: Rule, small: Group, large: Group) {
 // A rule that one member satisfies. The same name is the same member, wherever it appears.
 pub fn member(name: Str) -> Rule {
   claim every group: Group { satisfies(group, result) == group.has(name) }
+  claim every other: Text { appears_in(other, result) == (other == name) }
 
   Rule { shape: :member(name), nesting: 0 }
 }
@@ -180,6 +188,7 @@ pub fn Rule.weighing(take self, weight: Int) -> Part {
 // A rule that's satisfied when the parts that are satisfied weigh at least `need`.
 pub fn weighted(need: Int, take parts: List<Part>) -> Rule fails RuleError {
   claim succeeds == is_buildable(need, old parts)
+  claim if succeeds { has_members_of(result, (old parts).map(part => part.rule)) }
   claim if succeeds {
     every group: Group {
       satisfies(group, result) == (weight_won(group, old parts) >= need)
@@ -211,6 +220,7 @@ pub fn weighted(need: Int, take parts: List<Part>) -> Rule fails RuleError {
 // More than half of the weight. A tie isn't enough.
 pub fn weighted_majority(take parts: List<Part>) -> Rule fails RuleError {
   claim succeeds == is_buildable(1, old parts)
+  claim if succeeds { has_members_of(result, (old parts).map(part => part.rule)) }
   claim if succeeds {
     every group: Group {
       satisfies(group, result)
@@ -223,6 +233,7 @@ pub fn weighted_majority(take parts: List<Part>) -> Rule fails RuleError {
 
 pub fn at_least(count: Int, rules: [Rule]) -> Rule fails RuleError {
   claim succeeds == (1 <= count <= rules.size and every rule in rules { can_nest(rule) })
+  claim if succeeds { has_members_of(result, rules) }
   claim if succeeds {
     every group: Group {
       satisfies(group, result) == (rules.count(rule => satisfies(group, rule)) >= count)
@@ -235,6 +246,7 @@ pub fn at_least(count: Int, rules: [Rule]) -> Rule fails RuleError {
 // More than half of the rules. A tie isn't enough.
 pub fn majority(rules: [Rule]) -> Rule fails RuleError {
   claim succeeds == (rules.size > 0 and every rule in rules { can_nest(rule) })
+  claim if succeeds { has_members_of(result, rules) }
   claim if succeeds {
     every group: Group {
       satisfies(group, result) == (2 * rules.count(rule => satisfies(group, rule)) > rules.size)
@@ -246,6 +258,7 @@ pub fn majority(rules: [Rule]) -> Rule fails RuleError {
 
 pub fn all_of(rules: [Rule]) -> Rule fails RuleError {
   claim succeeds == (rules.size > 0 and every rule in rules { can_nest(rule) })
+  claim if succeeds { has_members_of(result, rules) }
   claim if succeeds {
     every group: Group {
       satisfies(group, result) == every rule in rules { satisfies(group, rule) }
@@ -257,6 +270,7 @@ pub fn all_of(rules: [Rule]) -> Rule fails RuleError {
 
 pub fn any_of(rules: [Rule]) -> Rule fails RuleError {
   claim succeeds == (rules.size > 0 and every rule in rules { can_nest(rule) })
+  claim if succeeds { has_members_of(result, rules) }
   claim if succeeds {
     every group: Group {
       satisfies(group, result) == any rule in rules { satisfies(group, rule) }
