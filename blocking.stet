@@ -68,8 +68,9 @@ pub fn Tally.blocking_groups(self, budget: Steps = default_budget) -> Blocking {
       any each in groups { as_group(each) == group }
     }
   } by {
-    spec votes = @members.keys().map(name => group.has(name))
-    minimal_either_way(self, blocks, group, votes)
+    if @is_minimal_blocker(group) {
+      minimal_either_way(self, blocks, group, votes_of(group, @members))
+    }
   }
 
   // No two have the same members, before the sort or after it.

@@ -8,6 +8,14 @@ spec fn is_same_group(group: Group, votes: [Bool], numbered: Set<Text>) -> Bool 
   }
 }
 
+spec fn votes_of(group: Group, numbered: Set<Text>) -> [Bool] {
+  claim if every name in group.keys() { numbered.has(name) } {
+    is_same_group(group, result, numbered)
+  }
+
+  numbered.keys().map(name => group.has(name))
+}
+
 proof fn same_group_same_votes(
   group: Group,
   votes: [Bool],
