@@ -159,7 +159,6 @@ proof fn extends_counterexample(
         holds(premise, votes) and not holds(conclusion, votes)
       }
     } by {
-      prove has_vote(votes, member)
       spec others = votes.with_item_at(member, false)
 
       // What's left of each formula doesn't mention the member, so its vote makes no difference.

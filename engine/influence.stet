@@ -116,7 +116,6 @@ fn confirm(
     // Each pass starts from the tie, apart from the member's own vote.
     invariant votes.size == count
       and votes.with_item_at(member, false) == tie.with_item_at(member, false)
-    invariant not unconfirmed.has(member) and (old unconfirmed).has_all(unconfirmed)
 
     budget.spend(cost)
 

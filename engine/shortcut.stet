@@ -70,8 +70,7 @@ fn every_term_can_tip(formula: Formula, count: ProofOnly<Size>) -> Bool {
   }
 
   if not lightest_can_tip(gate, count) { return false }
-  for at, term in gate.terms {
-    proof term_is_separate(gate.terms, at, count)
+  for term in gate.terms {
     if not every_term_can_tip(term.formula, count) { return false }
   }
 
