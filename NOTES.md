@@ -6,10 +6,17 @@
   a failure that the caller can report.
 - **Does "who can still matter" have a budget?** The spec gives it none, but with weights or repeated
   members an exact answer can take exponential time. So it takes a budget too. If that runs out, the
-  answer says so, and includes the members that it couldn't rule out.
+  answer says so, and includes the members that it couldn't rule out. That happens on some plain
+  rules, such as a majority of 301 members of weight 2 with a tie-breaker of weight 1.
 - **Should a list of blocking groups that's cut short have the smallest ones?** The spec only asks for
   minimal groups within a budget, so it needn't, and README.md warns of that. Searching by size would
   find a lone veto first, but would list fewer groups for the same budget.
+- **Does a joint rule over uneven stakes have to be checked within the default budget?** The spec
+  allows an unfinished check, and that's what about 25 such members get. Looking for a part that the
+  first rule can't do without, and checking that alone, would settle it at any size.
+- **Does it have to run on a small stack, such as a browser's?** The spec doesn't say. The searches
+  recurse once for each member, so there a large rule can panic where it should be unfinished. Loops
+  with a list of what's left to do would avoid that, but both searches would have to be proved again.
 
 ## Rules that must always hold
 1. A vote has passed just when the members who said yes satisfy the rule, and has failed just when no
@@ -24,6 +31,8 @@
 7. A check that didn't finish says so. I'm never told that two rules always overlap, or that a list
    of blocking groups is complete, when it isn't so.
 8. No weights that a rule accepts make a sum overflow.
+9. I can ask for the verdict after every reply, however many members there are.
+10. A search's work is in proportion to its budget and the size of its rules, whatever their shapes.
 
 ## Other rules
 - A member who's listed twice in one threshold counts twice there, as in any other two places.

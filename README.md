@@ -58,9 +58,9 @@ weight is negative or the total overflows an Int, or if thresholds nest more tha
 ## Budgets
 The last three questions can take exponential time, so each has a budget. It counts visits to a
 threshold or a member, so an answer doesn't depend on the machine. Leave it out for the default of 10
-million steps. Using all of those took up to half a second and 400 MB in our trials, or a
-second and 650 MB with nesting near the limit. Both grow with the budget, and 200 million steps
-took 5 GB. The default is enough to:
+million steps. Using all of those took up to half a second and 400 MB in our trials, or a second and
+650 MB with nesting near the limit. Both grow with the budget, and 200 million steps took 5 GB. The
+default is enough to:
 
 - show that a majority or two thirds of a stake overlaps with itself, among 100,000 members
 - find a split between two majorities of 3,000
@@ -68,14 +68,16 @@ took 5 GB. The default is enough to:
   against its columns
 - list about 1,800 blocking groups of a majority of 101.
 
-Rules of different shapes with many uneven weights, such as a joint rule over 100 stakes, can be left
-unfinished.
+With large, uneven weights, rules of different shapes can be left unfinished from about 25 members.
+That includes a joint rule against one of its halves. Check that half against itself instead: if
+that's `:always`, the joint rule overlaps it too.
 
 **An unfinished list of blocking groups may lack the smallest ones.** It's sorted by size, but the
 search doesn't find groups in that order. For a rule that needs both a majority of 21 and one auditor,
-the default budget lists 27,605 groups of 11, and not the auditor, who can block alone. So only a
-`:complete` list tells you how few members can block. To ask whether one group blocks a rule, which
-needs no budget, use `not rule.is_satisfied_by(rule.members().difference(group))`.
+the default budget lists 27,605 groups of 11, and not the auditor, who can block alone. It may even
+be empty. So only a `:complete` list tells you how few members can block. To ask whether one group
+blocks a rule, which needs no budget, use
+`not rule.is_satisfied_by(rule.members().difference(group))`.
 
 ## What's proved
 These hold for every rule, set of replies and budget, whenever the call returns.
@@ -86,8 +88,8 @@ These hold for every rule, set of replies and budget, whenever the call returns.
 - The verdict is passed just when the vote passes however the others reply, and failed just when it
   fails however they reply. No later reply changes either.
 - A repeated reply changes nothing. A reply is refused just when it's a stranger's or a changed one.
-- Asking for the verdict takes the same work for a rule of any size. A reply takes work only for its
-  member's own places, and the thresholds above them.
+- Asking for the verdict takes the same work for a rule of any size. A reply's work depends on how
+  often its member is listed and how deep the rule is, and not on how many members there are.
 - `who_matters` never leaves out a member whose reply could decide the vote, even if the budget ran
   out. For each member in an `:exactly`, the others can reply so that its reply does decide it.
 - `who_matters` never lists a stranger or a member who has replied. It lists someone while the vote
@@ -101,16 +103,18 @@ It's also proved that every search ends, that no sum of weights overflows, and t
 of range. The package never calls `panic`.
 
 **Where the proofs stop.** They say that an answer is right, and not that you'll get one: a search
-that always said that its budget had run out would meet them. Nor do they limit a search's time,
-memory or the stack, or rule out a panic inside the standard library, such as for a Set that's full.
+that always said that its budget had run out would meet them. Nor do they limit memory, the stack
+or a search's time, or rule out a panic inside the standard library, such as for a Set that's full.
 
 **Checked at run time.** `stet add` reports 19 guards that could panic, and proves the others. That
-takes up to half a minute, as does your program's first `stet prove`.
+can take half a minute, as can your program's first `stet prove`.
 
 - 16 are recursive calls, which panic if the stack runs out. 14 of those follow a rule's nesting,
   which is at most 1,000 deep. The other two are the searches, which go one level deeper for each
-  member that they decide. That's under 4,500 levels with the default budget, and a native build
-  has run 20,000. A smaller stack, such as a browser's, hasn't been tried.
+  member that they decide. That's under 4,500 levels with the default budget, and a native program
+  has run 20,000. **A small stack can run out.** With 1 MiB, a search went 2,500 levels deep, and
+  panicked at 3,000. A browser's is smaller still, and hasn't been tried. A smaller budget helps,
+  since n levels cost at least n * n / 2 steps.
 - 3 count the places in a rule, one by one, and would only overflow after 2^63 of them.
 
 **Only tested:**
