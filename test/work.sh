@@ -1,7 +1,8 @@
 #!/bin/sh
 # Checks that the budget limits the work of every search, on every pair of shapes in
-# tests/shapes.tests. Work that isn't charged changes no answer, so the tests can't see it. This
-# uses stet's count of the work, which is the same on any machine.
+# tests/shapes.tests, and that a whole vote with a verdict after each reply takes no more. Wasted
+# work changes no answer, so the tests can't see it. This uses stet's count of the work, which is
+# the same on any machine.
 set -eu
 
 budget=500000
@@ -10,10 +11,10 @@ budget=500000
 limit=$((200 * budget + 100000000))
 
 # It prints the costliest cases.
-report=$(stet eval tests/shapes.tests --for 5m --cost "run(each(searches()), each(Shape.all), $budget)")
+report=$(stet eval tests/shapes.tests --for 5m --cost "run(each(jobs()), each(Shape.all), $budget)")
 echo "$report"
 echo "$report" | grep -q '=> ok (all'
 most=$(echo "$report" | sed -n 's/.*: \([0-9]*\) units of work.*/\1/p' | sort -n | tail -1)
 if [ "$most" -le "$limit" ]; then exit 0; fi
-echo "a budget of $budget steps let a search take $most units of work, and the limit is $limit"
+echo "with a budget of $budget steps, a job took $most units of work, and the limit is $limit"
 exit 1

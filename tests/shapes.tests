@@ -37,17 +37,27 @@ fn nest(others_at: fn(Int) -> List<Rule>) -> Rule fails RuleError {
   rule
 }
 
-pub type Search = overlap(Shape) | who_matters | blocking_groups
+pub type Job = overlap(Shape) | who_matters | blocking_groups | vote(quorum.Reply)
 
-pub fn searches() -> List<Search> {
-  Shape.all.map(other => Search.overlap(other)) + [:who_matters, :blocking_groups]
+pub fn jobs() -> List<Job> {
+  Shape.all.map(other => Job.overlap(other))
+    + [:who_matters, :blocking_groups, :vote(:yes), :vote(:no)]
 }
 
-pub fn run(search: Search, shape: Shape, budget: quorum.Steps) fails RuleError {
+pub fn run(job: Job, shape: Shape, budget: quorum.Steps) {
   rule = shape.rule()
-  match search {
+  match job {
     :overlap(other) => _ = check_overlap(rule, other.rule(), budget)
     :who_matters => _ = Tally(rule).who_matters(budget)
     :blocking_groups => _ = rule.blocking_groups(budget)
+    :vote(reply) => {
+      var tally = Tally(rule), verdicts = List<quorum.Verdict>()
+      for name in rule.members() {
+        tally.record(name, reply)
+        verdicts.push(tally.verdict())
+      }
+
+      if verdicts.last() == :open { panic("everyone has replied") }
+    }
   }
 }
