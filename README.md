@@ -88,8 +88,6 @@ These hold for every rule, set of replies and budget, whenever the call returns.
 - The verdict is passed just when the vote passes however the others reply, and failed just when it
   fails however they reply. No later reply changes either.
 - A repeated reply changes nothing. A reply is refused just when it's a stranger's or a changed one.
-- Asking for the verdict takes the same work for a rule of any size. A reply's work depends on how
-  often its member is listed and how deep the rule is, and not on how many members there are.
 - `who_matters` never leaves out a member whose reply could decide the vote, even if the budget ran
   out. For each member in an `:exactly`, the others can reply so that its reply does decide it.
 - `who_matters` never lists a stranger or a member who has replied. It lists someone while the vote
@@ -103,8 +101,8 @@ It's also proved that every search ends, that no sum of weights overflows, and t
 of range. The package never calls `panic`.
 
 **Where the proofs stop.** They say that an answer is right, and not that you'll get one: a search
-that always said that its budget had run out would meet them. Nor do they limit memory, the stack
-or a search's time, or rule out a panic inside the standard library, such as for a Set that's full.
+that always said that its budget had run out would meet them. Nor do they limit time, memory or the
+stack, or rule out a panic inside the standard library, such as for a Set that's full.
 
 **Checked at run time.** `stet add` reports 19 guards that could panic, and proves the others. That
 can take half a minute, as can your program's first `stet prove`.
@@ -122,6 +120,7 @@ can take half a minute, as can your program's first `stet prove`.
 - that the searches finish on ordinary rules, including those under Budgets, and stop at their budget
   on others
 - that a search's work is in proportion to its budget and the size of the rules
+- that a large vote stays quick when you ask for the verdict after every reply
 - that the deepest nesting, and a search that's 3,500 levels deep, fit on the stack
 - that a counterexample has no spare members, if the budget lasts
 - the order of the members in a group

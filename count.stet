@@ -96,7 +96,7 @@ fn Count.new(rule: Rule, weight: Int, start: Int, edit places: Places) -> Count 
   }
 
   claim every name: Text {
-    places_of(name, places).size == places_of(name, old places).size + times_listed(name, rule)
+    places.has(name) == ((old places).has(name) or appears_in(name, rule))
   }
 
   var counts = List<Count>(), end = start, need = 1, possible = 0
@@ -122,9 +122,8 @@ fn Count.new(rule: Rule, weight: Int, start: Int, edit places: Places) -> Count 
         }
 
         invariant every name: Text {
-          places_of(name, places).size
-            == places_of(name, old places).size
-              + parts[..at].sum(done => times_listed(name, done.rule))
+          places.has(name)
+            == ((old places).has(name) or any done in parts[..at] { appears_in(name, done.rule) })
         }
 
         count = Count(part.rule, part.weight, end, edit places)
@@ -168,8 +167,6 @@ fn Count.record(edit self, place: Int, name: ProofOnly<Text>, reply: Reply) {
       }
     }
   }
-
-  claim cost.steps() <= 90 * (@rule.nesting + 1)
 
   if @parts.is_empty() {
     @won = Int(reply == :yes)

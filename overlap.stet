@@ -66,11 +66,11 @@ fn Rule.trimmed(self, group: Set<Text>, edit budget: Budget) -> Set<Text> {
   claim satisfies(as_group(result), self) and group.has_all(result)
 
   var kept = copy group
-  pass_cost = @size()
+  cost = @size()
   for name in reverse group.keys() {
     invariant satisfies(as_group(kept), self) and group.has_all(kept)
 
-    budget.spend(pass_cost) catch _ { break }
+    budget.spend(cost) catch _ { break }
     spec before = as_group(kept)
     kept.swap_remove(name)
     if not @is_satisfied_by(kept) {

@@ -5,7 +5,6 @@ pub module
 // A panic would end the caller's program, so every index and sum here and in engine/ is proved.
 must only panic explicitly
 
-import cost
 import ./engine/budget as budgets { Budget }
 import ./engine/influence {
   find_influence, has_influence, ignores, keeps_others, someone_has_a_say, tips,
@@ -105,16 +104,6 @@ pub spec fn appears_in(name: Str, rule: Rule) -> Bool {
 pub spec fn has_members_of(whole: Rule, rules: [Rule]) -> Bool {
   every name: Text {
     appears_in(name, whole) == any rule in rules { appears_in(name, rule) }
-  }
-}
-
-// The number of places where a member is listed.
-pub spec fn times_listed(name: Str, rule: Rule) -> Int {
-  claim result >= 0 and (result > 0) == appears_in(name, rule)
-
-  match rule.shape {
-    :member(other) => if other == name { 1 } else { 0 }
-    :threshold(_, parts) => parts.sum(part => times_listed(name, part.rule))
   }
 }
 

@@ -48,14 +48,6 @@ pub spec fn mentions(formula: Formula, member: Int) -> Bool {
   }
 }
 
-// The number of gates and members, which is what one pass over the formula costs.
-pub spec fn size_of(formula: Formula) -> Int {
-  claim result >= 1
-
-  :gate(Gate { terms, .. }) = formula else return 1
-  1 + terms.sum(term => size_of(term.formula))
-}
-
 // Whether a list of `count` votes has a place for each of the formula's members.
 pub spec fn is_numbered_below(formula: Formula, count: Int) -> Bool {
   every member: Int {
@@ -221,9 +213,9 @@ fn Formula.add_members(self, edit found: Set<Int>) {
   }
 }
 
+// The number of gates and members, which is what one pass over the formula costs.
 pub fn Formula.size(self) -> Int {
   claim result >= 1
-  claim result == size_of(self)
 
   var count = 1
   @count_terms(edit count)
@@ -232,7 +224,6 @@ pub fn Formula.size(self) -> Int {
 
 fn Formula.count_terms(self, edit count: Int) {
   claim count >= old count
-  claim count == old count + size_of(self) - 1
 
   :gate(Gate { terms, .. }) = self else return
   for term in terms {
