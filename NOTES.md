@@ -1,22 +1,12 @@
 # Notes
 
 ## Open questions about the spec
-- **A member who answers both ways.** The spec only says that a repeated reply counts once. Letting
-  the later answer win could undo a verdict, so the first one stands, and the second is refused with
-  a failure that the caller can report.
-- **Does "who can still matter" have a budget?** The spec gives it none, but with weights or repeated
-  members an exact answer can take exponential time. So it takes a budget too. If that runs out, the
-  answer says so, and includes the members that it couldn't rule out. That happens on some plain
-  rules, such as a majority of 301 members of weight 2 with a tie-breaker of weight 1.
 - **Should a list of blocking groups that's cut short have the smallest ones?** The spec only asks for
   minimal groups within a budget, so it needn't, and README.md warns of that. Searching by size would
   find a lone veto first, but would list fewer groups for the same budget.
 - **Does a joint rule over uneven stakes have to be checked within the default budget?** The spec
   allows an unfinished check, and that's what about 25 such members get. Looking for a part that the
   first rule can't do without, and checking that alone, would settle it at any size.
-- **Does it have to run on a small stack, such as a browser's?** The spec doesn't say. The searches
-  recurse once for each member, so there a large rule can panic where it should be unfinished. Loops
-  with a list of what's left to do would avoid that, but both searches would have to be proved again.
 
 ## Rules that must always hold
 1. A vote has passed just when the members who said yes satisfy the rule, and has failed just when no
@@ -35,6 +25,10 @@
 10. A search's work is in proportion to its budget and the size of its rules, whatever their shapes.
 
 ## Other rules
+- A changed reply is refused, and the first one stands.
+- `who_matters` takes a budget, and may give the safe, inexact answer, as it does for a majority of
+  301 members of weight 2 with a tie-breaker of weight 1.
+- A small stack, such as a browser's, needn't be supported. README.md gives that limit.
 - A member who's listed twice in one threshold counts twice there, as in any other two places.
 - Names are compared byte for byte, and any text is a name.
 - A weight may be 0. Such a member may reply, and never matters through that place.
