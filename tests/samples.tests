@@ -5,6 +5,9 @@ pub fn nodes(from: Int, to: Int) -> List<Rule> {
   List.filled_by(to - from, at => member("node{from + at}"))
 }
 
+// The members n1, n2 and so on.
+pub fn numbered(count: Int) -> List<Rule> { List.filled_by(count, at => member("n{at + 1}")) }
+
 // Organizations of three nodes, each of which agrees when two of its nodes do.
 pub fn federation(need: Int, organizations: Int) -> Rule fails RuleError {
   var rules = List<Rule>()

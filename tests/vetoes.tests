@@ -1,0 +1,43 @@
+// Members who can block alone are listed before any other group is looked for.
+import quorum { Blocking, Tally, all_of, any_of, at_least, majority, member, members }
+import ./samples { numbered }
+
+fn groups_of(blocking: Blocking) -> List<Set<Text>> {
+  match blocking {
+    :complete(groups) | :unfinished(groups) => groups
+  }
+}
+
+fn each_alone(names: [Text]) -> List<Set<Text>> { names.map(name => Set.of([name])) }
+
+test "an auditor comes before the groups that can block a majority" {
+  board = majority(numbered(21))
+  groups = groups_of(all_of([board, member("auditor")]).blocking_groups())
+  expect groups.first_items(1) == each_alone(["auditor"]) and groups.size > 1
+  expect groups[1..].all(group => group.size == 11 and board.members().has_all(group))
+}
+
+test "an auditor comes first beside a majority of 99,999" {
+  groups = groups_of(all_of([majority(numbered(99_999)), member("auditor")]).blocking_groups())
+  expect groups.first_items(1) == each_alone(["auditor"])
+}
+
+test "the list is complete when every way to block needs the auditor" {
+  rule = all_of([any_of([majority(numbered(21)), member("auditor")]), member("auditor")])
+  expect rule.blocking_groups() == :complete(each_alone(["auditor"]))
+}
+
+test "a reply can give a member a veto, or take it away" {
+  var tally = Tally(all_of([majority(numbered(21)), at_least(2, members(["a", "b", "c"]))]))
+  tally.record("a", :no)
+  expect groups_of(tally.blocking_groups()).first_items(2) == each_alone(["b", "c"])
+  tally.record("b", :yes)
+  groups = groups_of(tally.blocking_groups())
+  expect groups.first_items(1) == each_alone(["c"]) and groups.all(group => not group.has("b"))
+}
+
+test "each of 10,000 members who are all needed is listed alone, in order" {
+  rule = all_of(numbered(10_000))
+  :complete(groups) = rule.blocking_groups() else panic("the wrong case")
+  expect groups == each_alone(rule.members().keys())
+}
