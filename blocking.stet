@@ -22,6 +22,8 @@ pub spec fn is_in_order(groups: [Set<Text>]) -> Bool {
     and every at in 1..groups.size { groups[at - 1].size <= groups[at].size }
 }
 
+pub spec fn alone(name: Text) -> Group { SpecSet<Text>().with_key(name) }
+
 // Whether the vote has to fail if this group says no, apart from one member who may be spared.
 pub spec fn Tally.is_blocked_by(self, group: Group, spared: Text?) -> Bool {
   every ending: Group {
@@ -48,6 +50,15 @@ pub fn Tally.blocking_groups(self, budget: Steps = default_budget) -> Blocking {
     every group: Group {
       if @is_minimal_blocker(group) {
         any each in all { as_group(each) == group }
+      }
+    }
+  }
+
+  // If I'm shown a group of two or more, I'm also shown everyone who can block alone.
+  claim if any group in listed(result) { group.size >= 2 } {
+    every name: Text {
+      if @is_minimal_blocker(alone(name)) {
+        any each in listed(result) { as_group(each) == alone(name) }
       }
     }
   }
@@ -114,6 +125,15 @@ pub fn Rule.blocking_groups(self, budget: Steps = default_budget) -> Blocking {
     every group: Group {
       if @is_minimal_blocker(group) {
         any each in all { as_group(each) == group }
+      }
+    }
+  }
+
+  // If I'm shown a group of two or more, I'm also shown everyone who can block alone.
+  claim if any group in listed(result) { group.size >= 2 } {
+    every name: Text {
+      if @is_minimal_blocker(alone(name)) {
+        any each in listed(result) { as_group(each) == alone(name) }
       }
     }
   }

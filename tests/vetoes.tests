@@ -1,5 +1,6 @@
 // Members who can block alone are listed before any other group is looked for.
 import quorum { Blocking, Tally, all_of, any_of, at_least, majority, member, members }
+import ./model
 import ./samples { numbered }
 
 fn groups_of(blocking: Blocking) -> List<Set<Text>> {
@@ -40,4 +41,18 @@ test "each of 10,000 members who are all needed is listed alone, in order" {
   rule = all_of(numbered(10_000))
   :complete(groups) = rule.blocking_groups() else panic("the wrong case")
   expect groups == each_alone(rule.members().keys())
+}
+
+test "at any budget, a list that has a larger group starts with every veto, in order" (seed: u64) {
+  vote = model.random_vote(seed)
+  blockers = vote.model.blocking_groups(vote.replies)
+  vetoes = each_alone(vote.tally.rule.members().keys())
+    .filter(group => blockers.has(model.group_of(group)))
+
+  for budget in 0..1_000 by 10 {
+    groups = groups_of(vote.tally.blocking_groups(budget))
+    if groups.any(group => group.size >= 2) { expect groups.first_items(vetoes.size) == vetoes }
+  }
+
+  expect groups_of(vote.tally.blocking_groups()).first_items(vetoes.size) == vetoes
 }
