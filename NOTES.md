@@ -1,9 +1,6 @@
 # Notes
 
 ## Open questions about the spec
-- **Should a list of blocking groups that's cut short have the smallest ones?** The spec only asks for
-  minimal groups within a budget, so it needn't, and README.md warns of that. Searching by size would
-  find a lone veto first, but would list fewer groups for the same budget.
 - **Does a joint rule over uneven stakes have to be checked within the default budget?** The spec
   allows an unfinished check, and that's what about 25 such members get. Looking for a part that the
   first rule can't do without, and checking that alone, would settle it at any size.
@@ -23,6 +20,7 @@
 8. No weights that a rule accepts make a sum overflow.
 9. I can ask for the verdict after every reply, however many members there are.
 10. A search's work is in proportion to its budget and the size of its rules, whatever their shapes.
+11. If I'm shown a blocking group of two or more, I'm also shown everyone who can block alone.
 
 ## Other rules
 - A changed reply is refused, and the first one stands.
@@ -36,6 +34,8 @@
 - Replies that arrive after the verdict are still recorded.
 - A tally's blocking groups have only members who haven't replied. So a vote that has passed has no
   groups, and one that has failed has just the empty group.
+- Members who can block alone are found before any other work, and listed in the order that they
+  first appear in the rule. Beyond those, an unfinished list may lack the smallest groups.
 - A counterexample's groups are trimmed with what's left of the budget, so they may have spare members
   if it runs out then.
 - Members are listed in the order that they first appear in the rule. In a counterexample, that's the

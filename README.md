@@ -48,7 +48,7 @@ demo/main.stet is a longer example.
 | `Tally(rule)`, `tally.record(name, reply)`, `tally.reply_of(name)` | A vote, whose replies are `:yes` or `:no`. |
 | `tally.verdict()` | `:passed`, `:failed` or `:open`. It's kept up to date by `record`, so ask as often as you like. |
 | `tally.who_matters(budget)` | The members whose reply could still decide the vote: `:exactly(names)`, or `:at_most(names)` if the budget ran out. `.members()` gives the names of either. |
-| `rule.blocking_groups(budget)`, `tally.blocking_groups(budget)` | The minimal groups that can make the vote fail. `:complete(groups)` has them all, smallest first. `:unfinished(groups)` has those that were found, and may lack the smallest (see Budgets). |
+| `rule.blocking_groups(budget)`, `tally.blocking_groups(budget)` | The minimal groups that can make the vote fail. `:complete(groups)` has them all, smallest first. `:unfinished(groups)` has those that were found, and may lack the smallest of two or more (see Budgets). Members who can block alone come first, in the order that they first appear in the rule. |
 | `check_overlap(first, second, budget)` | `:always` if groups that satisfy the two rules must share a member, `:disjoint(one, other)` with two that don't, or `:unfinished`. |
 
 Building a rule fails with a `RuleError` if a threshold is below 1 or above its total weight, if a
@@ -66,18 +66,22 @@ default is enough to:
 - find a split between two majorities of 3,000
 - check a joint rule of two majorities of 100 against one of them, or the rows of a 10 by 10 grid
   against its columns
+- list everyone who can block alone, in a rule with 100,000 places for members that nests five deep
 - list about 1,800 blocking groups of a majority of 101.
 
 With large, uneven weights, rules of different shapes can be left unfinished from about 25 members.
 That includes a joint rule against one of its halves. Check that half against itself instead: if
 that's `:always`, the joint rule overlaps it too.
 
-**An unfinished list of blocking groups may lack the smallest ones.** It's sorted by size, but the
-search doesn't find groups in that order. For a rule that needs both a majority of 21 and one auditor,
-the default budget lists 27,605 groups of 11, and not the auditor, who can block alone. It may even
-be empty. So only a `:complete` list tells you how few members can block. To ask whether one group
-blocks a rule, which needs no budget, use
-`not rule.is_satisfied_by(rule.members().difference(group))`.
+Members who can block alone come before all other work. A budget of one step for each threshold and
+place in the rule lists them all, and a smaller one may list no group at all.
+
+**Beyond those, an unfinished list of blocking groups may lack the smallest ones.** It's sorted by
+size, but the search doesn't find groups in that order. For a rule that needs both a majority of 21
+and either of two auditors, the default budget lists 25,520 groups of 11, and not the two auditors,
+who can block together. It may even be empty. So if nobody is listed alone, only a `:complete` list
+tells you how few members can block. To ask whether one group blocks a rule, which needs no budget,
+use `not rule.is_satisfied_by(rule.members().difference(group))`.
 
 ## What's proved
 These hold for every rule, set of replies and budget, whenever the call returns.
@@ -94,6 +98,7 @@ These hold for every rule, set of replies and budget, whenever the call returns.
   is open, and `:exactly` nobody after a verdict.
 - Every blocking group that's listed, for a rule or a tally, does block, and needs each of its
   members. No group is listed twice, or after a larger one. A `:complete` list has every such group.
+- A list that has a group of two or more also has every member who can block alone.
 - If `check_overlap` says `:always`, no two disjoint groups satisfy the rules. The two groups of a
   `:disjoint` share no member and satisfy their rules.
 
@@ -104,10 +109,10 @@ of range. The package never calls `panic`.
 that always said that its budget had run out would meet them. Nor do they limit time, memory or the
 stack, or rule out a panic inside the standard library, such as for a Set that's full.
 
-**Checked at run time.** `stet add` reports 19 guards that could panic, and proves the others. That
+**Checked at run time.** `stet add` reports 22 guards that could panic, and proves the others. That
 can take half a minute, as can your program's first `stet prove`.
 
-- 16 are recursive calls, which panic if the stack runs out. 14 of those follow a rule's nesting,
+- 19 are recursive calls, which panic if the stack runs out. 17 of those follow a rule's nesting,
   which is at most 1,000 deep. The other two are the searches, which go one level deeper for each
   member that they decide. That's under 4,500 levels with the default budget, and a native program
   has run 20,000. **A small stack can run out.** With 1 MiB, a search went 2,500 levels deep, and
@@ -123,7 +128,7 @@ can take half a minute, as can your program's first `stet prove`.
 - that a large vote stays quick when you ask for the verdict after every reply
 - that the deepest nesting, and a search that's 3,500 levels deep, fit on the stack
 - that a counterexample has no spare members, if the budget lasts
-- the order of the members in a group
+- the order of the members in a group, and of those who can block alone
 - which error a refusal gives, and its message.
 
 The tests also compare each answer with a model that tries every group of seven members, as a check

@@ -7,7 +7,7 @@ pub type Blocking =
   // These are all of the minimal blocking groups.
   | complete(List<Set<Text>>)
   // The budget ran out. These are minimal blocking groups, but there may be more, even smaller
-  // ones.
+  // ones. If any has two or more members, everyone who can block alone is listed.
   | unfinished(List<Set<Text>>)
 
 pub spec fn listed(blocking: Blocking) -> [Set<Text>] {
@@ -41,7 +41,8 @@ pub spec fn Tally.is_minimal_blocker(self, group: Group) -> Bool {
 
 // A group blocks if the vote fails when they all say no, whatever the others reply. It's minimal if
 // it wouldn't without any one of them. Only members who haven't replied are listed, so a vote that
-// has passed has no groups, and one that has failed has just the empty one.
+// has passed has no groups, and one that has failed has just the empty one. Members who can
+// block alone come first, in the order that they first appear in the rule.
 pub fn Tally.blocking_groups(self, budget: Steps = default_budget) -> Blocking {
   claim every group in listed(result) { @is_minimal_blocker(as_group(group)) }
   claim is_in_order(listed(result))
@@ -66,11 +67,16 @@ pub fn Tally.blocking_groups(self, budget: Steps = default_budget) -> Blocking {
   blocks = @formula_for(:no, @members)
   var work = Budget(budget)
   found = find_minimal_groups(blocks, @members.size, edit work)
-  var groups = found.groups.map(votes => voters_of(votes, @members))
+  var groups = found.lone.map(number => names_of([number], @members))
+    + found.others.map(votes => voters_of(votes, @members))
+
+  spec votes = found.as_votes(@members.size)
+  prove groups.size == votes.size
+  prove every at, group in groups { is_same_group(as_group(group), votes[at], @members) }
 
   // Each group that was found is a minimal blocker.
   prove every at, group in groups { @is_minimal_blocker(as_group(group)) } by {
-    minimal_either_way(self, blocks, as_group(group), found.groups[at])
+    minimal_either_way(self, blocks, as_group(group), votes[at])
   }
 
   // And each minimal blocker was found, if the search finished.
@@ -84,15 +90,21 @@ pub fn Tally.blocking_groups(self, budget: Steps = default_budget) -> Blocking {
     }
   }
 
+  // Even if it didn't, those of one member were found before any other.
+  prove every name: Text {
+    if not groups.is_empty() and @is_minimal_blocker(alone(name)) {
+      any each in groups { as_group(each) == alone(name) }
+    }
+  } by {
+    prove alone(name).keys().has(name)
+    if @members.position(name) is some(number) {
+      minimal_either_way(self, blocks, alone(name), only(number, @members.size))
+    }
+  }
+
   // No two have the same members, before the sort or after it.
   prove every i in 0..groups.size, j in 0..i { as_group(groups[i]) != as_group(groups[j]) } by {
-    same_group_same_votes(
-      as_group(groups[i]),
-      found.groups[i],
-      as_group(groups[j]),
-      found.groups[j],
-      @members,
-    )
+    same_group_same_votes(as_group(groups[i]), votes[i], as_group(groups[j]), votes[j], @members)
   }
 
   spec unsorted = groups

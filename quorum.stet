@@ -9,6 +9,7 @@ import ./engine/budget as budgets { Budget }
 import ./engine/influence {
   find_influence, has_influence, ignores, keeps_others, someone_has_a_say, tips,
 }
+import ./engine/lone { only }
 import ./engine/minimal { find_minimal_groups, is_minimal }
 import ./engine/implication { are_votes_of, find_counterexample, implies }
 import ./engine/formula {

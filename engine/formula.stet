@@ -175,6 +175,45 @@ pub fn Formula.given(self, member: Int, vote: Bool) -> Formula {
   }
 }
 
+// What's left of the formula if none of these members votes. It takes one pass, however many they
+// are.
+pub fn Formula.without(self, members: Set<Int>) -> Formula {
+  claim every member: Int {
+    if mentions(result, member) { not members.has(member) and mentions(self, member) }
+  }
+
+  claim every votes: [Bool] {
+    if every member in members { not has_vote(votes, member) } {
+      holds(result, votes) == holds(self, votes)
+    }
+  }
+
+  match self {
+    :member(member) if members.has(member) => :settled(false)
+    :member(_) | :settled(_) => self
+    :gate(Gate { need, terms, .. }) => {
+      var rest = List<Term>()
+      for at, term in terms {
+        invariant every member: Int {
+          if any done in rest { mentions(done.formula, member) } {
+            not members.has(member) and mentions(self, member)
+          }
+        }
+
+        invariant every votes: [Bool] {
+          if every member in members { not has_vote(votes, member) } {
+            score(rest, votes) == score(terms[..at], votes)
+          }
+        }
+
+        rest.push(Term { weight: term.weight, formula: term.formula.without(members) })
+      }
+
+      gate(need, rest)
+    }
+  }
+}
+
 pub fn Formula.holds_with(self, votes: [Bool]) -> Bool {
   proved require is_numbered_below(self, votes.size)
   claim result == holds(self, votes)

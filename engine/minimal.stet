@@ -1,10 +1,30 @@
 // Lists the minimal groups whose votes make a formula hold.
 
 import ./budget { Budget, OutOfBudget }
-import ./formula { Formula, has_vote, holds, is_numbered_below, mentions, more_votes_hold }
+import ./formula {
+  Formula, has_vote, holds, is_numbered_below, mentions, more_votes_hold, needs_a_vote,
+}
+import ./lone { is_lone, lone_members, only }
 
-// Each group is given as its votes.
-pub data MinimalGroups { groups: List<List<Bool>>, is_complete: Bool }
+part proofs/minimal
+
+pub data MinimalGroups {
+  // The members who are each a group by themselves, in order. As votes, many of those would take
+  // quadratic room.
+  lone: List<Int>,
+  // Each of the other groups is given as its votes.
+  others: List<List<Bool>>,
+  is_complete: Bool,
+}
+
+pub spec fn MinimalGroups.as_votes(self, count: Int) -> [[Bool]] {
+  claim result.size == @lone.size + @others.size
+  claim every at, votes in result {
+    votes == if at < @lone.size { only(@lone[at], count) } else { @others[at - @lone.size] }
+  }
+
+  @lone.map(member => only(member, count)) + @others.map(votes => votes[..])
+}
 
 pub spec fn is_minimal(formula: Formula, votes: [Bool]) -> Bool {
   holds(formula, votes) and every member in 0..votes.size {
@@ -19,22 +39,44 @@ spec fn includes(votes: [Bool], chosen: [Bool]) -> Bool {
 }
 
 pub fn find_minimal_groups(formula: Formula, count: Size, edit budget: Budget) -> MinimalGroups {
-  proved require is_numbered_below(formula, count)
-  claim every votes in result.groups { votes.size == count and is_minimal(formula, votes) }
-  claim result.groups.all_distinct(votes => votes)
+  proved require is_numbered_below(formula, count) and count <= Size.max_items()
+
+  spec all = result.as_votes(count)
+  claim every member in result.lone { 0 <= member < count }
+  claim every votes in all { votes.size == count and is_minimal(formula, votes) }
+  claim all.all_distinct(votes => votes)
   claim if result.is_complete {
     every votes: [Bool] {
-      if votes.size == count and is_minimal(formula, votes) { result.groups.has(votes) }
+      if votes.size == count and is_minimal(formula, votes) { all.has(votes) }
     }
   }
 
-  var groups = List<List<Bool>>()
-  start = Branch { chosen: List.filled(count, false), allowed: formula, rest: formula }
-  explore(formula, start, edit groups, edit budget) catch _ {
-    return MinimalGroups { groups, is_complete: false }
+  claim if not all.is_empty() {
+    every member in 0..count {
+      if is_minimal(formula, only(member, count)) { all.has(only(member, count)) }
+    }
   }
 
-  MinimalGroups { groups, is_complete: true }
+  // The lone members take a pass or two. That needs a budget that covers one, but isn't taken out
+  // of it, so the search gets as far as it would have without them.
+  if budget.left < formula.size() {
+    return MinimalGroups { lone: [], others: [], is_complete: false }
+  }
+
+  alone = lone_members(formula, proof_only(count))
+  lone = alone.keys().sorted()
+
+  // No other minimal group has one of those members.
+  rest = formula.without(alone)
+  prove is_parted(formula, lone, rest, count)
+  prove lone.all_distinct(member => member)
+  var others = List<List<Bool>>(), is_complete = true
+  start = Branch { chosen: List.filled(count, false), allowed: rest, rest }
+  explore(rest, start, edit others, edit budget) catch _ { is_complete = false }
+
+  found = MinimalGroups { lone, others, is_complete }
+  proof parts_make_whole(formula, rest, found, count)
+  found
 }
 
 // The groups that have some chosen members, and lack some excluded ones.

@@ -50,11 +50,30 @@ fn check_blocking() {
     listing is :unfinished(groups) and 1_750 <= groups.size < 1_850,
   )
 
-  audited = all_of([majority(nodes(0, 21)), member("auditor")]).blocking_groups()
+  auditors = any_of([member("auditor"), member("deputy")])
+  audited = all_of([majority(nodes(0, 21)), auditors]).blocking_groups()
   confirm(
-    "27,605 groups of 11 are listed, and not the auditor",
-    audited is :unfinished(found) and found.size == 27_605 and found.all(group => group.size == 11),
+    "25,520 groups of 11 are listed, and not the two auditors",
+    audited is :unfinished(found) and found.size == 25_520 and found.all(group => group.size == 11),
   )
+}
+
+fn wrapped(take rule: Rule, levels: Int) -> Rule fails RuleError {
+  for _ in 0..levels { rule = weighted(1, [rule.weighing(1)]) }
+  rule
+}
+
+// Each rule has 100,000 places, and each of its members can block it.
+fn check_vetoes() {
+  everyone = all_of(nodes(0, 100_000))
+  most_thresholds = all_of(nodes(0, 100_000).map(node => wrapped(node, 4)))
+  repeated = any_of(List.filled(4, all_of([any_of(List.filled(5, all_of(nodes(0, 5_000))))])))
+  for rule in [everyone, most_thresholds, all_of([repeated])] {
+    confirm(
+      "every veto among 100,000 places is listed, in order",
+      rule.blocking_groups() == :complete(rule.members().map(name => Set.of([name]))),
+    )
+  }
 }
 
 // A search recurses once for each member that it decides, and then into the rule. This rule takes
@@ -81,5 +100,6 @@ fn check_stack() {
 fn main() {
   check_overlaps()
   check_blocking()
+  check_vetoes()
   check_stack()
 }

@@ -11,10 +11,15 @@ budget=500000
 limit=$((200 * budget + 100000000))
 
 # It prints the costliest cases.
-report=$(stet eval tests/shapes.tests --for 5m --cost "run(each(jobs()), each(Shape.all), $budget)")
-echo "$report"
-echo "$report" | grep -q '=> ok (all'
-most=$(echo "$report" | sed -n 's/.*: \([0-9]*\) units of work.*/\1/p' | sort -n | tail -1)
-if [ "$most" -le "$limit" ]; then exit 0; fi
-echo "with a budget of $budget steps, a job took $most units of work, and the limit is $limit"
-exit 1
+check() {
+  report=$(stet eval tests/shapes.tests --for 5m --cost "$1")
+  echo "$report"
+  echo "$report" | grep -q '=> ok'
+  most=$(echo "$report" | sed -n 's/.*: \([0-9]*\) units of work.*/\1/p' | sort -n | tail -1)
+  if [ "$most" -le "$limit" ]; then return; fi
+  echo "with a budget of $budget steps, a job took $most units of work, and the limit is $limit"
+  exit 1
+}
+
+check "run(each(jobs()), each(Shape.all), $budget)"
+check "list_buried_vetoes(each(false, true), $budget)"

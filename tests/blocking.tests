@@ -44,14 +44,15 @@ test "a list that's too long for the budget says so" {
 }
 
 test "an unfinished list can lack the smallest group, which a complete one has first" {
-  rule = all_of([majority(nodes(0, 9)), member("auditor")])
+  auditors = any_of(members(["auditor", "deputy"]))
+  rule = all_of([majority(nodes(0, 9)), auditors])
   :unfinished(some_groups) = rule.blocking_groups(budget: 10_000) else panic("the wrong case")
   expect some_groups.size > 0 and some_groups.all(group => group.size == 5)
   :complete(found) = rule.blocking_groups() else panic("the wrong case")
-  expect found.size == 127 and found[0] == Set.of(["auditor"])
+  expect found.size == 127 and found[0] == auditors.members()
 
   // README.md offers this way to ask about one group.
-  expect not rule.is_satisfied_by(rule.members().difference(Set.of(["auditor"])))
+  expect not rule.is_satisfied_by(rule.members().difference(auditors.members()))
 }
 
 // Reaching the one group takes about 20,000 steps, and trying it without each member 10,000 more.

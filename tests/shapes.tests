@@ -61,3 +61,15 @@ pub fn run(job: Job, shape: Shape, budget: quorum.Steps) {
     }
   }
 }
+
+// Finding a veto mustn't take work at each level above it, even if it's only one by being repeated.
+pub fn list_buried_vetoes(is_repeated: Bool, budget: quorum.Steps) {
+  everyone = all_of(nodes(0, 10_000))
+  var rule = any_of(if is_repeated { [everyone, everyone] } else { [everyone] })
+  for level in 2..quorum.max_nesting {
+    rule = weighted(2, [rule.weighing(1), member("chair{level}").weighing(1)])
+  }
+
+  :complete(groups) = rule.blocking_groups(budget) else panic("everyone has a veto")
+  if groups.size != rule.members().size { panic("everyone has a veto") }
+}

@@ -43,6 +43,17 @@ test "each of 10,000 members who are all needed is listed alone, in order" {
   expect groups == each_alone(rule.members().keys())
 }
 
+test "a step for each threshold and place is enough to list every veto" {
+  rule = all_of([majority(numbered(21)), member("auditor"), member("chair")])
+  expect rule.blocking_groups(budget: 25) == :unfinished(each_alone(["auditor", "chair"]))
+  expect rule.blocking_groups(budget: 24) == :unfinished([])
+}
+
+test "a member can block alone by weight that's spread over several places" {
+  rule = at_least(3, [member("a"), all_of(members(["a", "b"])), member("c"), member("d")])
+  expect groups_of(rule.blocking_groups()).filter(group => group.size == 1) == each_alone(["a"])
+}
+
 test "at any budget, a list that has a larger group starts with every veto, in order" (seed: u64) {
   vote = model.random_vote(seed)
   blockers = vote.model.blocking_groups(vote.replies)
