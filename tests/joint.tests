@@ -1,7 +1,9 @@
 // Rules that both require the same majority always overlap, however uneven its weights are.
 import quorum {
-  Rule, RuleError, all_of, any_of, at_least, check_overlap, member, members, weighted_majority,
+  Part, Rule, RuleError, all_of, any_of, at_least, check_overlap, member, members, weighted,
+  weighted_majority,
 }
+import random
 
 // A majority of v1 to vN. Hardly any two groups weigh the same, so a search can't try them all.
 fn uneven(count: Int, factor: Int) -> Rule fails RuleError {
@@ -64,4 +66,59 @@ test "a shared part that needs only half of its weight doesn't stop a split" {
   half = at_least(2, members(["a", "b", "c", "d"]))
   expect check_overlap(all_of([half, member("e")]), half)
     == :disjoint(Set.of(["a", "b", "e"]), Set.of(["c", "d"]))
+}
+
+// Some of v1 to v60, each once. A few of them weigh nothing.
+fn random_stakes(edit rng: random.Rng) -> List<Part> {
+  var parts = List<Part>()
+  for at in 1 + rng.below(10)..=40 + rng.below(21) {
+    weight = if at < 40 and rng.below(10) == 0 { 0 } else { 1 + rng.below(1_000_000_000) }
+    parts.push(member("v{at}").weighing(weight))
+  }
+
+  parts
+}
+
+// Lists the stakes in any order, under up to four thresholds that each can't be met without them.
+fn random_requiring(need: Int, take stakes: List<Part>, edit rng: random.Rng) -> Rule
+    fails RuleError {
+  rng.shuffle(edit stakes)
+  var rule = weighted(need, stakes)
+  for _ in 0..rng.below(5) {
+    var parts = List<Part>()
+    for _ in 0..rng.below(4) {
+      other = match rng.below(3) {
+        0 => member("v{rng.below(70)}")
+        1 => weighted_majority(random_stakes(edit rng))
+        else => weighted(1 + rng.below(need), stakes)
+      }
+
+      parts.push(other.weighing(rng.below(5)))
+    }
+
+    without_it = parts.sum(part => part.weight)
+    weight = 1 + rng.below(5)
+    parts.insert(rng.below(parts.size + 1), rule.weighing(weight))
+    rule = weighted(without_it + 1 + rng.below(weight), parts)
+  }
+
+  rule
+}
+
+test "any two rules that require the same majority overlap" (seed: u64) {
+  var rng = random.new(seed)
+  stakes = random_stakes(edit rng)
+  total = stakes.sum(part => part.weight)
+  need = total / 2 + 1 + if rng.below(2) == 0 { 0 } else { rng.below(total / 2) }
+  first = random_requiring(need, stakes, edit rng)
+  second = random_requiring(need, stakes, edit rng)
+  expect_always(first, second)
+}
+
+test "rules of 10,000 places overlap through any one of their required parts" {
+  var first = List.filled_by(9, at => uneven(1_000, 11 + at))
+  var second = List.filled_by(9, at => uneven(1_000, 7_001 + at))
+  first.insert(each(0, 9), new_stake(1_000))
+  second.insert(each(0, 4, 9), new_stake(1_000))
+  expect_always(all_of(first), all_of(second))
 }
