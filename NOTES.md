@@ -1,9 +1,7 @@
 # Notes
 
 ## Open questions about the spec
-- **Does a joint rule over uneven stakes have to be checked within the default budget?** The spec
-  allows an unfinished check, and that's what about 25 such members get. Looking for a part that the
-  first rule can't do without, and checking that alone, would settle it at any size.
+None.
 
 ## Rules that must always hold
 1. A vote has passed just when the members who said yes satisfy the rule, and has failed just when no
@@ -36,8 +34,13 @@
   groups, and one that has failed has just the empty group.
 - Members who can block alone are found before any other work, and listed in the order that they
   first appear in the rule. Beyond those, an unfinished list may lack the smallest groups.
+- Two rules that both require the same majority of members are found to overlap before any search,
+  in either order. README.md defines a required part. It's the same majority if it lists the same
+  members and weights in another order.
 - A counterexample's groups are trimmed with what's left of the budget, so they may have spare members
   if it runs out then.
 - Members are listed in the order that they first appear in the rule. In a counterexample, that's the
   group's own rule.
 - The budget covers the search, and not the few passes over the rule that come before and after it.
+  The passes for lone vetoes and shared majorities are among those, but they're skipped, and the answer
+  is unfinished, if the budget is too small for one.

@@ -66,12 +66,19 @@ default is enough to:
 - find a split between two majorities of 3,000
 - check a joint rule of two majorities of 100 against one of them, or the rows of a 10 by 10 grid
   against its columns
+- show that two rules of 10,000 places overlap, if both require the same majority (see below)
 - list everyone who can block alone, in a rule with 100,000 places for members that nests five deep
 - list about 1,800 blocking groups of a majority of 101.
 
-With large, uneven weights, rules of different shapes can be left unfinished from about 25 members.
-That includes a joint rule against one of its halves. Check that half against itself instead: if
-that's `:always`, the joint rule overlaps it too.
+A part is *required* if its threshold can't be met without it, and that threshold is the whole rule or
+is itself required. A whole rule counts too. If both rules require the same weighted threshold over
+members, each listed once, and it needs more than half of its weight, the answer is `:always`, in
+either order. That covers a joint rule against one of its halves, and two that share a half. It takes
+a budget of one step for each threshold and place in the two rules.
+
+With large, uneven weights, other rules of different shapes can be left unfinished from about 25
+members. That includes a joint rule whose halves have thresholds inside them. Check such a half
+against itself instead: if that's `:always`, the joint rule overlaps it too.
 
 Members who can block alone come before all other work. A budget of one step for each threshold and
 place in the rule lists them all, and a smaller one may list no group at all.
@@ -109,10 +116,10 @@ of range. The package never calls `panic`.
 that always said that its budget had run out would meet them. Nor do they limit time, memory or the
 stack, or rule out a panic inside the standard library, such as for a Set that's full.
 
-**Checked at run time.** `stet add` reports 22 guards that could panic, and proves the others. That
+**Checked at run time.** `stet add` reports 24 guards that could panic, and proves the others. That
 can take half a minute, as can your program's first `stet prove`.
 
-- 19 are recursive calls, which panic if the stack runs out. 17 of those follow a rule's nesting,
+- 21 are recursive calls, which panic if the stack runs out. 19 of those follow a rule's nesting,
   which is at most 1,000 deep. The other two are the searches, which go one level deeper for each
   member that they decide. That's under 4,500 levels with the default budget, and a native program
   has run 20,000. **A small stack can run out.** With 1 MiB, a search went 2,500 levels deep, and
@@ -124,6 +131,7 @@ can take half a minute, as can your program's first `stet prove`.
 
 - that the searches finish on ordinary rules, including those under Budgets, and stop at their budget
   on others
+- that two rules which require the same majority get `:always`, and not `:unfinished`
 - that a search's work is in proportion to its budget and the size of the rules
 - that a large vote stays quick when you ask for the verdict after every reply
 - that the deepest nesting, and a search that's 3,500 levels deep, fit on the stack

@@ -12,6 +12,7 @@ import ./engine/influence {
 import ./engine/lone { only }
 import ./engine/minimal { find_minimal_groups, is_minimal }
 import ./engine/implication { are_votes_of, find_counterexample, implies }
+import ./engine/required { implies_by_required_gate }
 import ./engine/formula {
   Formula, Term, all_votes_hold, gate, has_vote, holds, mentions, more_votes_hold, needs_a_vote,
   score, weight_of,

@@ -23,3 +23,4 @@ check() {
 
 check "run(each(jobs()), each(Shape.all), $budget)"
 check "list_buried_vetoes(each(false, true), $budget)"
+check "compare_buried_parts(each(false, true), $budget)"

@@ -1,7 +1,7 @@
 // Rules that both require the same majority always overlap, however uneven its weights are.
 import quorum {
-  Part, Rule, RuleError, all_of, any_of, at_least, check_overlap, member, members, weighted,
-  weighted_majority,
+  Part, Rule, RuleError, all_of, any_of, at_least, check_overlap, majority, member, members,
+  weighted, weighted_majority,
 }
 import random
 
@@ -66,6 +66,18 @@ test "a shared part that needs only half of its weight doesn't stop a split" {
   half = at_least(2, members(["a", "b", "c", "d"]))
   expect check_overlap(all_of([half, member("e")]), half)
     == :disjoint(Set.of(["a", "b", "e"]), Set.of(["c", "d"]))
+}
+
+test "a step for each threshold and place is enough to find a shared majority" {
+  expect check_overlap(joint(30), old_stake(30), budget: 63 + 31) == :always
+  expect check_overlap(joint(30), old_stake(30), budget: 63 + 30) == :unfinished
+}
+
+test "a majority isn't required if the other parts weigh just enough without it" {
+  board = majority(members(["a", "b", "c"]))
+  parts = [board.weighing(5), member("d").weighing(3), member("e").weighing(4)]
+  expect_always(weighted(8, parts), board)
+  expect splits(weighted(7, parts), board).all(group => group == Set.of(["d", "e"]))
 }
 
 // Some of v1 to v60, each once. A few of them weigh nothing.

@@ -62,14 +62,27 @@ pub fn run(job: Job, shape: Shape, budget: quorum.Steps) {
   }
 }
 
-// Finding a veto mustn't take work at each level above it, even if it's only one by being repeated.
-pub fn list_buried_vetoes(is_repeated: Bool, budget: quorum.Steps) {
-  everyone = all_of(nodes(0, 10_000))
-  var rule = any_of(if is_repeated { [everyone, everyone] } else { [everyone] })
+// Nests a rule as deep as it can go, under levels that each need it and a chair.
+fn buried(take rule: Rule) -> Rule fails RuleError {
   for level in 2..quorum.max_nesting {
     rule = weighted(2, [rule.weighing(1), member("chair{level}").weighing(1)])
   }
 
+  rule
+}
+
+// Finding a veto mustn't take work at each level above it, even if it's only one by being repeated.
+pub fn list_buried_vetoes(is_repeated: Bool, budget: quorum.Steps) {
+  everyone = all_of(nodes(0, 10_000))
+  rule = buried(any_of(if is_repeated { [everyone, everyone] } else { [everyone] }))
   :complete(groups) = rule.blocking_groups(budget) else panic("everyone has a veto")
   if groups.size != rule.members().size { panic("everyone has a veto") }
+}
+
+// Nor may finding a shared part, which also mustn't try each required part against each other one.
+pub fn compare_buried_parts(is_shared: Bool, budget: quorum.Steps) {
+  from = if is_shared { 3 * 4_999 } else { 3 * 5_000 }
+  others = List.filled_by(5_000, at => majority(nodes(from + 3 * at, from + 3 * at + 3)))
+  overlap = check_overlap(buried(federation(5_000, 5_000)), buried(all_of(others)), budget)
+  if is_shared and overlap is not :always { panic("both require the last organization") }
 }
