@@ -1,6 +1,6 @@
 // Finds the members whose vote alone makes a formula hold, in one pass.
 
-import ./formula { Formula, Gate, Term, Weight, holds, is_numbered_below, needs_a_vote, score }
+import ./formula { Formula, Gate, Term, Weight, holds, is_numbered_below }
 
 // The votes of `count` members, when just this one has voted.
 pub spec fn only(member: Int, count: Int) -> [Bool] {

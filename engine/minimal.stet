@@ -69,7 +69,6 @@ pub fn find_minimal_groups(formula: Formula, count: Size, edit budget: Budget) -
   // No other minimal group has one of those members.
   rest = formula.without(alone)
   prove is_parted(formula, lone, rest, count)
-  prove lone.all_distinct(member => member)
   var others = List<List<Bool>>(), is_complete = true
   start = Branch { chosen: List.filled(count, false), allowed: rest, rest }
   explore(rest, start, edit others, edit budget) catch _ { is_complete = false }

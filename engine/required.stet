@@ -44,8 +44,6 @@ fn add_floors(required: Formula, premise: ProofOnly<Formula>, edit floors: Floor
   }
 
   for term in terms {
-    invariant are_floors_of(floors, premise)
-
     if total - term.weight < need { add_floors(term.formula, premise, edit floors) }
   }
 }

@@ -22,20 +22,7 @@ proof fn lone_is_minimal(formula: Formula, member: Int, count: Int) {
   }
 }
 
-// Anyone who joins a lone member is spare.
-proof fn lone_stays_alone(formula: Formula, member: Int, votes: [Bool]) {
-  require votes.size <= Size.max_items() and is_lone(formula, member, votes.size)
-  require is_minimal(formula, votes) and votes[member]
-  claim votes == only(member, votes.size)
-
-  prove every other in 0..votes.size { other == member or not votes[other] } by {
-    if other != member {
-      more_votes_hold(formula, only(member, votes.size), votes.with_item_at(other, false))
-    }
-  }
-}
-
-proof fn minimal_has_no_stranger(formula: Formula, votes: [Bool]) {
+proof fn minimal_is_mentioned(formula: Formula, votes: [Bool]) {
   require is_minimal(formula, votes)
   claim every member in 0..votes.size {
     if votes[member] { mentions(formula, member) }
@@ -57,17 +44,11 @@ proof fn minimal_in_one_part(formula: Formula, lone: [Int], rest: Formula, votes
   claim is_minimal(formula, votes) == (is_one_alone or is_minimal(rest, votes))
   claim not (is_one_alone and is_minimal(rest, votes))
 
-  if is_minimal(rest, votes) { minimal_has_no_stranger(rest, votes) }
+  if is_minimal(rest, votes) { minimal_is_mentioned(rest, votes) }
   if lone.first_where(member => has_vote(votes, member)) is some(member) {
-    if is_minimal(formula, votes) { lone_stays_alone(formula, member, votes) }
-    prove if is_one_alone { votes == only(member, votes.size) }
+    // Anyone who joins a lone member is spare.
+    prove if is_minimal(formula, votes) { votes == only(member, votes.size) }
     lone_is_minimal(formula, member, votes.size)
-  } else {
-    prove holds(rest, votes) == holds(formula, votes)
-    prove every member in 0..votes.size {
-      holds(rest, votes.with_item_at(member, false))
-        == holds(formula, votes.with_item_at(member, false))
-    }
   }
 }
 
@@ -95,8 +76,6 @@ proof fn parts_make_whole(formula: Formula, rest: Formula, found: MinimalGroups,
     lone_is_minimal(formula, member, count)
   }
 
-  prove every member in found.lone { all.has(only(member, count)) }
-  prove every votes in found.others { all.has(votes) }
   prove every votes in found.others {
     is_minimal(formula, votes) and every member in found.lone { votes != only(member, count) }
   } by {
