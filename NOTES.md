@@ -42,5 +42,5 @@ None.
 - Members are listed in the order that they first appear in the rule. In a counterexample, that's the
   group's own rule.
 - The budget covers the search, and not the few passes over the rule that come before and after it.
-  The passes for lone vetoes and shared majorities are among those, but they're skipped, and the answer
-  is unfinished, if the budget is too small for one.
+  The passes for lone vetoes and shared majorities are among those, but they're skipped, and the
+  answer is unfinished, if the budget is too small for one.

@@ -70,11 +70,11 @@ default is enough to:
 - list everyone who can block alone, in a rule with 100,000 places for members that nests five deep
 - list about 1,800 blocking groups of a majority of 101.
 
-A part is *required* if its threshold can't be met without it, and that threshold is the whole rule or
-is itself required. A whole rule counts too. If both rules require the same weighted threshold over
-members, each listed once, and it needs more than half of its weight, the answer is `:always`, in
-either order. That covers a joint rule against one of its halves, and two that share a half. It takes
-a budget of one step for each threshold and place in the two rules.
+A part is *required* if its threshold can't be met without it, and that threshold is the whole rule
+or is itself required. A whole rule counts too. If both rules require the same weighted threshold
+over members, each listed once, and it needs more than half of its weight, the answer is `:always`,
+in either order. That covers a joint rule against one of its halves, and two that share a half. It
+takes a budget of one step for each threshold and place in the two rules.
 
 With large, uneven weights, other rules of different shapes can be left unfinished from about 25
 members. That includes a joint rule whose halves have thresholds inside them. Check such a half
