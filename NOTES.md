@@ -19,6 +19,13 @@ None.
 9. I can ask for the verdict after every reply, however many members there are.
 10. A search's work is in proportion to its budget and the size of its rules, whatever their shapes.
 11. If I'm shown a blocking group of two or more, I'm also shown everyone who can block alone.
+12. I'm never told that a rule survives more than it does: nothing smaller than an exact number or a
+    floor can block or split it.
+13. An example of the fewest to block or split really does so, with just as many members or sites as
+    its number says.
+14. With the same budget, and with or without sites, the fewest to block is exactly 1 if the blocking
+    groups show a lone veto. The fewest to split is exactly 0 if the overlap check shows a split, and
+    it or its floor is at least 1 if that says "always".
 
 ## Other rules
 - A changed reply is refused, and the first one stands.
@@ -44,3 +51,12 @@ None.
 - The budget covers the search, and not the few passes over the rule that come before and after it.
   The passes for lone vetoes and shared majorities are among those, but they're skipped, and the
   answer is unfinished, if the budget is too small for one.
+- The fewest to block or split is only a range if the budget ran out. The first estimate takes a few
+  passes at any budget, so even a budget of 0 may give an exact answer.
+- Those two questions have a few stages, each of which may use the whole budget.
+- An example of the sites that can block has everyone there who hasn't replied, needed or not.
+- Sites are listed in the order that they first appear among all of the rules' members, taking the
+  first rule first, and not in the order that they were given. Shared members are in the first
+  rule's order.
+- An empty map of sites is refused, like any other that lacks a member. A member who weighs nothing,
+  or who has replied, still needs a site.
