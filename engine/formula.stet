@@ -252,9 +252,16 @@ fn Formula.add_members(self, edit found: Set<Int>) {
   }
 }
 
+pub spec fn size_of(formula: Formula) -> Int {
+  claim result >= 1
+
+  :gate(Gate { terms, .. }) = formula else return 1
+  1 + terms.sum(term => size_of(term.formula))
+}
+
 // The number of gates and members, which is what one pass over the formula costs.
 pub fn Formula.size(self) -> Int {
-  claim result >= 1
+  claim result >= 1 and result == size_of(self)
 
   var count = 1
   @count_terms(edit count)
@@ -262,7 +269,7 @@ pub fn Formula.size(self) -> Int {
 }
 
 fn Formula.count_terms(self, edit count: Int) {
-  claim count >= old count
+  claim count >= old count and count == old count + size_of(self) - 1
 
   :gate(Gate { terms, .. }) = self else return
   for term in terms {
