@@ -63,7 +63,7 @@ pub fn first_enough(need: Int, take terms: List<Term>) -> Formula {
 }
 
 // How many of the first terms it takes to weigh `need`, or all of them if they weigh less.
-fn count_to_reach(need: Int, terms: [Term]) -> Int {
+pub fn count_to_reach(need: Int, terms: [Term]) -> Int {
   claim 0 <= result <= terms.size
   claim result == terms.size or weight_of(terms[..result]) >= need
   claim every fewer in 0..result { weight_of(terms[..fewer]) < need }
