@@ -6,6 +6,7 @@ pub module
 must only panic explicitly
 
 import ./engine/budget as budgets { Budget }
+import ./engine/fewest { find_fewest }
 import ./engine/influence {
   find_influence, has_influence, ignores, keeps_others, someone_has_a_say, tips,
 }
@@ -18,7 +19,15 @@ import ./engine/formula {
   score, weight_of,
 }
 
-part tally, count, encoding, overlap, mattering, blocking, proofs/blocking, proofs/mattering
+part tally
+part count
+part encoding
+part overlap
+part mattering
+part blocking
+part fewest_to_block
+part proofs/blocking
+part proofs/mattering
 
 // How much work a search may do. A step is a visit to one threshold or member, so it doesn't depend
 // on the machine.

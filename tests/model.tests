@@ -170,3 +170,15 @@ pub fn Model.blocking_groups(self, replies: Replies) -> Set<Int> {
 
   found
 }
+
+// The fewest members who make the vote fail by saying no, or none if it has passed.
+pub fn Model.fewest_to_block(self, replies: Replies) -> Int? {
+  var fewest: Int? = none
+  for against in 0..=everyone {
+    if @accepts((everyone & ~against & ~replies.no) | replies.yes) { continue }
+    size = names_in(against).size
+    fewest = min(size, fewest else size)
+  }
+
+  fewest
+}

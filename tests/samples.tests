@@ -37,3 +37,22 @@ pub fn staked(thirds: Int, from: Int, to: Int, epoch: Int = 0) -> Rule fails Rul
 
   weighted(parts.sum(part => part.weight) * thirds / 3 + 1, parts)
 }
+
+// The members e1, e2 and so on, for a prefix of "e".
+pub fn named(prefix: Str, count: Int) -> List<Rule> {
+  List.filled_by(count, at => member("{prefix}{at + 1}"))
+}
+
+pub fn uneven_regions() -> Rule fails RuleError {
+  at_least(2, [majority(named("e", 21)), majority(named("w", 5)), majority(named("n", 3))])
+}
+
+// Each of v1 to v100 weighs less than the one before.
+pub fn falling_stakes(need: Int, offset: Int) -> Rule fails RuleError {
+  weighted(
+    need,
+    List.filled_by(100, at => member("v{at + 1}").weighing(1_000_000 / (at + 1 + offset))),
+  )
+}
+
+pub fn stake() -> Rule fails RuleError { falling_stakes(1_629_423, 9) }

@@ -1,0 +1,94 @@
+import quorum { Blockers, FewestToBlock, Rule, Steps, Tally, all_of, any_of, majority, members }
+import ./model
+import ./samples { federation, numbered, stake, uneven_regions }
+
+// An exact answer is a range of one number.
+data Range { floor: Int, number: Int, example: Blockers }
+
+// Asks, and checks that the example blocks with as many as it says.
+fn ask(tally: Tally, budget: Steps = quorum.default_budget) -> Range? {
+  range = match tally.fewest_to_block(budget) {
+    :exactly(number, example) => Range { floor: number, number, example }
+    :between(floor, number, example) => {
+      expect 0 <= floor < number
+      Range { floor, number, example }
+    }
+    :unblockable => return none
+  }
+
+  names = range.example.members
+  expect names.size == range.number and names.all(name => tally.reply_of(name) is none)
+  expect names.keys() == tally.rule.members().intersection(names).keys()
+  var after = copy tally
+  for name in names { after.record(name, :no) }
+  expect after.verdict() == :failed
+  range
+}
+
+fn exact_example(rule: Rule, number: Int) -> Blockers {
+  range = ask(Tally(rule)) else panic("a rule can always be blocked")
+  expect range.floor == number and range.number == number
+  range.example
+}
+
+fn count_from(prefix: Str, names: Set<Text>) -> Int {
+  names.count(name => name.starts_with(prefix))
+}
+
+test "five can block two of three regions, through the two small ones" {
+  names = exact_example(uneven_regions(), 5).members
+  expect count_from("w", names) == 3 and count_from("n", names) == 2
+  expect uneven_regions().fewest_to_block() == Tally(uneven_regions()).fewest_to_block()
+}
+
+test "fourteen can block 14 of 20 organizations" {
+  _ = exact_example(federation(14, 20), 14)
+  expect ask(Tally(federation(14, 20)), each(0, 100, 10_000)) is some(range)
+    and range.floor <= 14 <= range.number
+}
+
+test "twelve can block two thirds of a stake" { _ = exact_example(stake(), 12) }
+
+test "half of 100,000 can block their majority" {
+  _ = exact_example(majority(numbered(100_000)), 50_000)
+}
+
+test "two auditors are fewer than a majority of 21" {
+  rule = all_of([majority(numbered(21)), any_of(members(["auditor", "deputy"]))])
+  expect exact_example(rule, 2).members == Set.of(["auditor", "deputy"])
+}
+
+test "a tally counts only those who haven't replied" {
+  var tally = Tally(majority(members(["a", "b", "c", "d", "e"])))
+  expect ask(tally) is some(Range { floor: 3, number: 3, .. })
+  tally.record("a", :yes)
+  expect ask(tally) is some(Range { floor: 3, number: 3, .. })
+  tally.record("d", :no)
+  expect ask(tally) is some(Range { floor: 2, number: 2, .. })
+
+  reply = each(quorum.Reply.all)
+  tally.record("b", reply)
+  tally.record("c", reply)
+  expected: FewestToBlock = if reply == :yes {
+    :unblockable
+  } else {
+    :exactly(0, Blockers { members: Set() })
+  }
+
+  expect tally.fewest_to_block(each(0, quorum.default_budget)) == expected
+}
+
+test "at any budget, the model's answer is in the range, and a veto makes it exactly 1" (
+  seed: u64,
+) {
+  vote = model.random_vote(seed)
+  fewest = vote.model.fewest_to_block(vote.replies)
+  for budget in [0, 10, 100, 300, 1_000, quorum.default_budget] {
+    range = ask(vote.tally, budget)
+    expect (range is none) == (fewest is none)
+    if range is some(Range { floor, number, .. }) and fewest is some(least) {
+      expect floor <= least <= number
+      if least <= 1 { expect floor == number }
+    }
+  }
+}
