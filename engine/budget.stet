@@ -14,3 +14,10 @@ pub fn Budget.spend(edit self, steps: Steps) fails OutOfBudget {
   if steps > @left { fail OutOfBudget {} }
   @left -= steps
 }
+
+pub fn Budget.spend_each(edit self, count: Steps, steps: Steps) fails OutOfBudget {
+  claim fails == (count * steps > old @left)
+  claim @left == if succeeds { old @left - count * steps } else { old @left }
+
+  @spend(count.checked_mul(steps) else fail OutOfBudget {})
+}

@@ -50,7 +50,91 @@ pub fn find_fewest(formula: Formula, count: ProofOnly<Size>, edit budget: Budget
     return Fewest { floor: 1, example: [member] }
   }
 
-  estimate_members(formula, places_in(formula), edit budget)
+  // This estimate has a budget of its own, so that the search gets as far as it would without it.
+  var spare = copy budget
+  Fewest { floor, example } = estimate_members(formula, places_in(formula), edit spare)
+  var best = copy example
+  if floor < best.size {
+    search(formula, [], proof_only(formula), edit best, edit budget) catch _ {
+      return Fewest { floor, example: best }
+    }
+  }
+
+  Fewest { floor: best.size, example: best }
+}
+
+// What a search is charged for each gate and member of a formula that it estimates and branches on.
+const passes_per_branch = 8
+
+// Looks for fewer than `best`, among the groups that have the chosen members and make the rest
+// hold. An estimate is exact once the members with several places are decided, so it only branches
+// on those.
+fn search(
+  rest: Formula,
+  chosen: [Int],
+  whole: ProofOnly<Formula>,
+  edit best: List<Int>,
+  edit budget: Budget,
+) fails OutOfBudget {
+  proved require is_rest_of(rest, chosen, whole) and are_enough(best, whole)
+  claim are_enough(best, whole) and best.size <= (old best).size
+  claim if succeeds { is_floor(best.size - chosen.size, rest) }
+  claim budget.left <= (old budget).left
+  decreases budget.left
+
+  if rest is :settled(is_enough) {
+    if is_enough and chosen.size < best.size { best = copy chosen }
+    return
+  }
+
+  // If any one term will do, as for the halves of a joint rule, it doesn't matter what they share.
+  if rest is :gate(Gate { need, terms, .. }) and terms.all(term => term.weight >= need) {
+    budget.spend(terms.size)
+    for at, term in terms {
+      invariant are_enough(best, whole) and best.size <= (old best).size
+      invariant budget.left < (old budget).left
+      invariant every done in terms[..at] { is_floor(best.size - chosen.size, done.formula) }
+
+      // allow(deep-input): This follows a rule's nesting, which is limited.
+      search(term.formula, chosen, whole, edit best, edit budget)
+    }
+
+    return
+  }
+
+  budget.spend(chosen.size)
+  budget.spend_each(rest.size(), passes_per_branch)
+  places = places_in(rest)
+  prove rest.heaviest_member() is some(member) and places.has(member)
+  busiest = places.entry_list().max_by(entry => entry.value) else never
+
+  // Tables are kept for where they give an exact answer, since one can cost as much as many passes.
+  var no_budget = Budget(0)
+  found = if busiest.value == 1 {
+    estimate_members(rest, places, edit budget)
+  } else {
+    estimate_members(rest, places, edit no_budget)
+  }
+
+  if chosen.size + found.example.size < best.size { best = chosen + found.example }
+  if chosen.size + found.floor >= best.size { return }
+
+  member = busiest.key
+
+  // allow(deep-input): Each level has fewer members, so n levels cost over n * n / 2 steps.
+  search(rest.given(member, true), chosen + [member], whole, edit best, edit budget)
+  search(rest.given(member, false), chosen, whole, edit best, edit budget)
+  proof floor_of_both_votes(best.size - chosen.size, rest, member)
+}
+
+// Whether the whole formula holds with the chosen members and any that make the rest hold.
+spec fn is_rest_of(rest: Formula, chosen: [Int], whole: Formula) -> Bool {
+  (every member: Int {
+    if chosen.has(member) or mentions(rest, member) { mentions(whole, member) }
+  })
+    and every votes: [Bool] {
+      if have_voted(chosen, votes) and holds(rest, votes) { holds(whole, votes) }
+    }
 }
 
 // How many places each member has.
@@ -97,6 +181,10 @@ fn places_in(formula: Formula) -> Places {
 }
 
 fn add_places(formula: Formula, edit places: Places) {
+  claim every member: Int {
+    places.has(member) == ((old places).has(member) or mentions(formula, member))
+  }
+
   claim every votes: [Bool] {
     places_of_voters(places, votes)
       == places_of_voters(old places, votes) + places_won(formula, votes)
@@ -126,6 +214,19 @@ proof fn voters_are_in_turnout(members: [Int], votes: [Bool]) {
     others = if has_vote(votes, last) { votes.with_item_at(last, false) } else { votes }
     voters_are_in_turnout(rest, others)
     count_same(rest, member => has_vote(votes, member), member => has_vote(others, member))
+  }
+}
+
+proof fn floor_of_both_votes(floor: Int, formula: Formula, member: Int) {
+  require Int.min_value() <= member <= Int.max_value()
+  require is_floor(floor - 1, formula.given(member, true))
+    and is_floor(floor, formula.given(member, false))
+  claim is_floor(floor, formula)
+
+  prove every votes: [Bool] {
+    if has_vote(votes, member) and holds(formula, votes) { turnout(votes) >= floor }
+  } by {
+    more_votes_hold(formula.given(member, true), votes, votes.with_item_at(member, false))
   }
 }
 

@@ -1,6 +1,10 @@
-import quorum { Blockers, FewestToBlock, Rule, Steps, Tally, all_of, any_of, majority, members }
+import quorum {
+  Blockers, FewestToBlock, Rule, Steps, Tally, all_of, any_of, at_least, majority, member, members,
+  weighted,
+}
+import random
 import ./model
-import ./samples { federation, numbered, stake, uneven_regions }
+import ./samples { falling_stakes, federation, named, numbered, stake, random_rule, uneven_regions }
 
 // An exact answer is a range of one number.
 data Range { floor: Int, number: Int, example: Blockers }
@@ -49,6 +53,21 @@ test "fourteen can block 14 of 20 organizations" {
 
 test "twelve can block two thirds of a stake" { _ = exact_example(stake(), 12) }
 
+test "a member in two regions is counted once" {
+  rule = at_least(2, [
+    majority(named("e", 100) + [member("x")]),
+    majority(named("w", 100) + [member("x")]),
+    majority(named("n", 101)),
+  ])
+
+  names = exact_example(rule, 101).members
+  expect names.has("x") and count_from("e", names) == 50 and count_from("w", names) == 50
+}
+
+test "a joint rule is blocked through its weaker half" {
+  _ = exact_example(all_of([stake(), falling_stakes(2_095_356, 4)]), 9)
+}
+
 test "half of 100,000 can block their majority" {
   _ = exact_example(majority(numbered(100_000)), 50_000)
 }
@@ -78,7 +97,7 @@ test "a tally counts only those who haven't replied" {
   expect tally.fewest_to_block(each(0, quorum.default_budget)) == expected
 }
 
-test "at any budget, the model's answer is in the range, and a veto makes it exactly 1" (
+test "the model's answer is in any range, and a veto or the default budget makes it exact" (
   seed: u64,
 ) {
   vote = model.random_vote(seed)
@@ -88,7 +107,24 @@ test "at any budget, the model's answer is in the range, and a veto makes it exa
     expect (range is none) == (fewest is none)
     if range is some(Range { floor, number, .. }) and fewest is some(least) {
       expect floor <= least <= number
-      if least <= 1 { expect floor == number }
+      if least <= 1 or budget == quorum.default_budget { expect floor == number }
     }
   }
+}
+
+test "the default budget is exact at size 1,000, for one or several rules with three repeats" (
+  seed: u64,
+) {
+  var rng = random.new(seed)
+  count = [1, 1, 2, 9][rng.below(4)]
+  halves = List.filled_by(count, _ => {
+    repeated = List.filled_by(3, _ => rng.below(20))
+    var next = 20
+    random_rule(edit rng, 999 / count, () => {
+      next += 1
+      if next % 20 == 0 { repeated[next % 3] } else { next }
+    })
+  })
+
+  expect ask(Tally(all_of(halves))) is some(range) and range.floor == range.number
 }

@@ -1,5 +1,6 @@
 // Rules of the kinds that real systems use.
 import quorum { Part, Rule, RuleError, all_of, any_of, at_least, majority, member, weighted }
+import random
 
 pub fn nodes(from: Int, to: Int) -> List<Rule> {
   List.filled_by(to - from, at => member("node{from + at}"))
@@ -56,3 +57,29 @@ pub fn falling_stakes(need: Int, offset: Int) -> Rule fails RuleError {
 }
 
 pub fn stake() -> Rule fails RuleError { falling_stakes(1_629_423, 9) }
+
+// A rule with this many thresholds and places, which may be wide, deep or in between. `next_node`
+// gives the number of the member in each place.
+pub fn random_rule(
+  edit rng: random.Rng,
+  size: Int,
+  next_node: fn() -> Int,
+  is_even: Bool = false,
+) -> Rule fails RuleError {
+  if size == 1 { return member("node{next_node()}") }
+  largest = max(1, [3, 10, size / 10, size / 2, size][rng.below(5)])
+  heaviest = [1, 20, 1_000_000_000_000][rng.below(3)]
+  var parts = List<Part>(), left = size - 1, weight = 1 + rng.below(heaviest)
+  while left > 0 {
+    inner = min(left, 1 + rng.below(largest))
+    if not is_even { weight = 1 + rng.below(heaviest) }
+    parts.push(random_rule(edit rng, inner, next_node, is_even).weighing(weight))
+    left -= inner
+  }
+
+  total = parts.sum(part => part.weight)
+  weighted(
+    1 + if rng.below(2) == 0 { rng.below(total) } else { total * (4 + rng.below(3)) / 8 },
+    parts,
+  )
+}
