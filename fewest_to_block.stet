@@ -1,7 +1,8 @@
-// Says how few members can make a vote fail.
+// Says how few members or sites can make a vote fail.
 
 part of quorum
 
+// The numbers count sites if those were given, and otherwise members.
 pub type FewestToBlock =
   // This many can block, as the example does, and no fewer can.
   | exactly(Int, Blockers)
@@ -11,21 +12,44 @@ pub type FewestToBlock =
   // The vote has passed.
   | unblockable
 
-pub data Blockers { members: Set<Text> }
+// If sites were given, the members are everyone at these sites who hasn't replied. If not, there
+// are no sites.
+pub data Blockers { members: Set<Text>, sites: Set<Text> }
 
-// Only members who haven't replied are counted, so a vote that has failed takes none.
-pub fn Tally.fewest_to_block(self, budget: Steps = default_budget) -> FewestToBlock {
-  blocks = @formula_for(:no, @members)
+// Only members who haven't replied can say no, so a vote that has failed takes none.
+pub fn Tally.fewest_to_block(
+  self,
+  budget: Steps = default_budget,
+  sites: Sites? = none,
+) -> FewestToBlock fails SiteError {
+  numbering = number_sites(@members, sites)
+  blocks = by_site(@formula_for(:no, @members), numbering.numbers)
   if blocks is :settled(false) { return :unblockable }
 
   var work = Budget(budget)
-  found = find_fewest(blocks, proof_only(@members.size), edit work)
-  example = Blockers { members: names_of(found.example, @members) }
-  size = example.members.size
-  if size <= found.floor { :exactly(size, example) } else { :between(found.floor, size, example) }
+  found = find_fewest(blocks, proof_only(numbering.names.size), edit work)
+  lost = names_of(found.example, numbering.names)
+  example = @blockers_at(lost, sites)
+  if lost.size <= found.floor {
+    :exactly(lost.size, example)
+  } else {
+    :between(found.floor, lost.size, example)
+  }
+}
+
+fn Tally.blockers_at(self, lost: Set<Text>, sites: Sites?) -> Blockers {
+  given = sites else return Blockers { members: lost, sites: Set() }
+  names = @members.filter(
+    name => @reply_of(name) is none and given.get(name) is some(site) and lost.has(site)
+  )
+  Blockers { members: names, sites: lost }
 }
 
 // The fewest to block before anyone has replied, which is never `:unblockable`.
-pub fn Rule.fewest_to_block(self, budget: Steps = default_budget) -> FewestToBlock {
-  Tally(self).fewest_to_block(budget)
+pub fn Rule.fewest_to_block(
+  self,
+  budget: Steps = default_budget,
+  sites: Sites? = none,
+) -> FewestToBlock fails SiteError {
+  Tally(self).fewest_to_block(budget, sites)
 }

@@ -13,6 +13,7 @@ import ./engine/influence {
 import ./engine/lone { only }
 import ./engine/minimal { find_minimal_groups, is_minimal }
 import ./engine/implication { are_votes_of, find_counterexample, implies }
+import ./engine/regroup { by_site }
 import ./engine/required { implies_by_required_gate }
 import ./engine/formula {
   Formula, Term, all_votes_hold, gate, has_vote, holds, mentions, more_votes_hold, needs_a_vote,
@@ -25,6 +26,7 @@ part encoding
 part overlap
 part mattering
 part blocking
+part sites
 part fewest_to_block
 part proofs/blocking
 part proofs/mattering

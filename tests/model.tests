@@ -171,14 +171,29 @@ pub fn Model.blocking_groups(self, replies: Replies) -> Set<Int> {
   found
 }
 
-// The fewest members who make the vote fail by saying no, or none if it has passed.
-pub fn Model.fewest_to_block(self, replies: Replies) -> Int? {
-  var fewest: Int? = none
+// Puts the members at up to five sites, listed in any order, or half of the time gives no sites.
+pub fn random_sites(edit rng: random.Rng) -> quorum.Sites? {
+  if rng.below(2) == 0 { return none }
+  var shuffled = copy names
+  rng.shuffle(edit shuffled)
+  count = 1 + rng.below(5)
+  Map.of(shuffled, name => (name, "site{rng.below(count)}"))
+}
+
+// How many sites a group's members are at, or without sites, how many members it has.
+pub fn count_of(group: Int, sites: quorum.Sites?) -> Int {
+  given = sites else return names_in(group).size
+  Set.of(names_in(group).map(name => given[name])).size
+}
+
+// The fewest who make the vote fail by saying no, or none if it has passed.
+pub fn Model.fewest_to_block(self, replies: Replies, sites: quorum.Sites?) -> Int? {
+  var counts = List<Int>()
   for against in 0..=everyone {
-    if @accepts((everyone & ~against & ~replies.no) | replies.yes) { continue }
-    size = names_in(against).size
-    fewest = min(size, fewest else size)
+    if not @accepts((everyone & ~against & ~replies.no) | replies.yes) {
+      counts.push(count_of(against, sites))
+    }
   }
 
-  fewest
+  counts.min()
 }

@@ -1,5 +1,5 @@
 // Rules of the kinds that real systems use.
-import quorum { Part, Rule, RuleError, all_of, any_of, at_least, majority, member, weighted }
+import quorum { Part, Rule, RuleError, Sites, all_of, any_of, at_least, majority, member, weighted }
 import random
 
 pub fn nodes(from: Int, to: Int) -> List<Rule> {
@@ -81,5 +81,23 @@ pub fn random_rule(
   weighted(
     1 + if rng.below(2) == 0 { rng.below(total) } else { total * (4 + rng.below(3)) / 8 },
     parts,
+  )
+}
+
+// Gives each member a site, from its position in the rule.
+pub fn sites_by(rule: Rule, site_at: fn(Int) -> Int) -> Sites {
+  names = rule.members().keys()
+  Map.of_pairs(List.filled_by(names.size, at => (names[at], "site{site_at(at)}")))
+}
+
+// A member's site is the first letter of its name.
+pub fn sites_by_letter(rule: Rule) -> Sites {
+  Map.of(rule.members().keys(), name => (name, copy name.first_bytes(1)))
+}
+
+// Each site is given with the letters that are its members' names.
+pub fn sites_of_letters(sites: [(Text, Text)]) -> Sites {
+  Map.of_pairs(
+    sites.flat_map(((site, letters)) => letters.char_list().map(letter => ("{letter}", site)))
   )
 }

@@ -1,0 +1,103 @@
+// Turns a formula over members into one over the sites that they're at.
+
+import ./formula {
+  Formula, Gate, Term, gate, has_vote, holds, is_numbered_below, mentions, score, weight_of,
+}
+
+// The members' votes, when each votes as its site does.
+pub spec fn spread(votes: [Bool], site_of: [Int]) -> [Bool] {
+  claim result.size == site_of.size
+  claim every member, site in site_of { result[member] == has_vote(votes, site) }
+
+  site_of.map(site => has_vote(votes, site))
+}
+
+pub spec fn mentions_site(formula: Formula, site: Int, site_of: [Int]) -> Bool {
+  any member in 0..site_of.size { site_of[member] == site and mentions(formula, member) }
+}
+
+// Terms that come out the same are merged, so a threshold over members has one place for each site.
+pub fn by_site(formula: Formula, site_of: [Int]) -> Formula {
+  proved require is_numbered_below(formula, site_of.size)
+  claim if formula is :settled(_) { result == formula } else { result is not :settled(_) }
+  claim every votes: [Bool] {
+    holds(result, votes) == holds(formula, spread(votes, site_of))
+  }
+
+  claim every site: Int {
+    if mentions(result, site) { mentions_site(formula, site, site_of) }
+  }
+
+  match formula {
+    :settled(_) => formula
+    :member(member) => :member(site_of[member])
+    :gate(Gate { need, terms, .. }) => {
+      var moved = List<Term>()
+      for at, term in terms {
+        invariant weight_of(moved) == weight_of(terms[..at]) and are_open(moved)
+        invariant every votes: [Bool] {
+          score(moved, votes) == score(terms[..at], spread(votes, site_of))
+        }
+
+        invariant every site: Int {
+          if any done in moved { mentions(done.formula, site) } {
+            mentions_site(formula, site, site_of)
+          }
+        }
+
+        moved.push(Term { weight: term.weight, formula: by_site(term.formula, site_of) })
+      }
+
+      moved.sort_by(term => term.formula.first_member() else -1)
+      simplest_gate(need, merged(moved))
+    }
+  }
+}
+
+spec fn are_open(terms: [Term]) -> Bool {
+  every term in terms { term.weight > 0 and term.formula is not :settled(_) }
+}
+
+spec fn is_among(member: Int, terms: [Term]) -> Bool {
+  any term in terms { mentions(term.formula, member) }
+}
+
+// Adds up the weights of neighbors that have the same formula.
+fn merged(terms: [Term]) -> List<Term> {
+  proved require weight_of(terms) <= Int.max_value() and are_open(terms)
+  claim weight_of(result) == weight_of(terms) and are_open(result)
+  claim every votes: [Bool] { score(result, votes) == score(terms, votes) }
+  claim every member: Int {
+    if is_among(member, result) { is_among(member, terms) }
+  }
+
+  var kept = List<Term>()
+  for at, term in terms {
+    invariant weight_of(kept) == weight_of(terms[..at]) and are_open(kept)
+    invariant every votes: [Bool] { score(kept, votes) == score(terms[..at], votes) }
+    invariant every member: Int {
+      if is_among(member, kept) { is_among(member, terms) }
+    }
+
+    if not kept.is_empty() and kept[kept.size - 1].formula == term.formula {
+      kept[kept.size - 1].weight += term.weight
+    } else {
+      kept.push(term)
+    }
+  }
+
+  kept
+}
+
+// A gate over one term is just that term.
+fn simplest_gate(need: Int, take terms: List<Term>) -> Formula {
+  proved require 1 <= need <= weight_of(terms) <= Int.max_value() and are_open(terms)
+  claim result is not :settled(_)
+  claim every votes: [Bool] { holds(result, votes) == (score(old terms, votes) >= need) }
+  claim every member: Int {
+    if mentions(result, member) { is_among(member, old terms) }
+  }
+
+  if terms is [only] { return only.formula }
+  gate(need, terms)
+}

@@ -1,0 +1,58 @@
+// Groups the members that fail together, such as those in one rack.
+
+part of quorum
+
+// Each member's site, by the member's name. Entries for strangers are ignored.
+pub type Sites = Map<Text, Text>
+
+pub type SiteError = no_site(Text)
+
+SiteError is Shown {
+  fn text(self) -> Text {
+    match self {
+      :no_site(name) => "{name} is a member, but has no site"
+    }
+  }
+}
+
+// If no sites are given, each member counts as a site of its own.
+pub spec fn site_of(name: Text, sites: Sites?) -> Text { sites?.get(name) else name }
+
+pub spec fn has_site(name: Text, sites: Sites?) -> Bool {
+  sites is none or sites?.get(name) is not none
+}
+
+// A site's number is its position in `names`, and `numbers` has one for each member.
+data SiteNumbers { names: Set<Text>, numbers: List<Int> }
+
+spec fn SiteNumbers.are_of(self, numbered: Set<Text>, sites: Sites?) -> Bool {
+  @numbers.size == numbered.size and every member, number in @numbers {
+    0 <= number < @names.size and @names.key_at(number) == site_of(numbered.key_at(member), sites)
+  }
+}
+
+// Numbers the sites in the order that they first appear among these members.
+fn number_sites(numbered: Set<Text>, sites: Sites?) -> SiteNumbers fails SiteError {
+  claim succeeds == every name in numbered { has_site(name, sites) }
+  claim if succeeds { result.are_of(numbered, sites) }
+
+  given = sites else return SiteNumbers {
+    names: numbered,
+    numbers: List.filled_by(numbered.size, member => member),
+  }
+
+  var names = Set<Text>(), numbers = List<Int>()
+  for member in 0..numbered.size {
+    invariant numbers.size == member
+    invariant every done, number in numbers {
+      0 <= number < names.size and given.get(numbered.key_at(done)) == names.key_at(number)
+    }
+
+    name = numbered.key_at(member)
+    site = given.get(name) else fail :no_site(name)
+    names.add(site)
+    numbers.push(names.position(site) else never)
+  }
+
+  SiteNumbers { names, numbers }
+}
