@@ -85,6 +85,8 @@ fn names_of(numbers: [Int], numbered: Set<Text>) -> Set<Text> {
     result.has(name) == (numbered.position(name) is some(number) and numbers.has(number))
   }
 
+  claim result.size <= numbers.size
+
   var names = Set<Text>()
   for number in numbers.sorted() { names.add(numbered.key_at(number)) }
   names

@@ -6,14 +6,14 @@ pub module
 must only panic explicitly
 
 import ./engine/budget as budgets { Budget }
-import ./engine/fewest { find_fewest }
+import ./engine/fewest { are_enough, find_fewest, have_voted, is_floor, turnout }
 import ./engine/influence {
   find_influence, has_influence, ignores, keeps_others, someone_has_a_say, tips,
 }
-import ./engine/lone { only }
+import ./engine/lone { is_lone, only }
 import ./engine/minimal { find_minimal_groups, is_minimal }
 import ./engine/implication { are_votes_of, find_counterexample, implies }
-import ./engine/regroup { by_site }
+import ./engine/regroup { by_site, is_by_site, mentions_site, spread }
 import ./engine/required { implies_by_required_gate }
 import ./engine/formula {
   Formula, Term, all_votes_hold, gate, has_vote, holds, mentions, more_votes_hold, needs_a_vote,
@@ -29,6 +29,7 @@ part blocking
 part sites
 part fewest_to_block
 part proofs/blocking
+part proofs/fewest_to_block
 part proofs/mattering
 
 // How much work a search may do. A step is a visit to one threshold or member, so it doesn't depend

@@ -22,6 +22,26 @@ pub spec fn has_site(name: Text, sites: Sites?) -> Bool {
   sites is none or sites?.get(name) is not none
 }
 
+pub spec fn has_sites(rule: Rule, sites: Sites?) -> Bool {
+  every name: Text {
+    if appears_in(name, rule) { has_site(name, sites) }
+  }
+}
+
+pub spec fn are_within(group: Group, lost: Group, sites: Sites?) -> Bool {
+  every name in group.keys() { lost.has(site_of(name, sites)) }
+}
+
+// Whether an example with these members names just their sites, and is as large as its number says.
+pub spec fn is_counted(number: Int, names: Set<Text>, named: Set<Text>, sites: Sites?) -> Bool {
+  if sites is none { return number == names.size and named.is_empty() }
+  number == named.size
+    and are_within(as_group(names), as_group(named), sites)
+    and every site in named {
+      any name in names { site_of(name, sites) == site }
+    }
+}
+
 // A site's number is its position in `names`, and `numbers` has one for each member.
 data SiteNumbers { names: Set<Text>, numbers: List<Int> }
 

@@ -4,7 +4,9 @@
 import ./budget { Budget, OutOfBudget }
 import ./formula { Formula, Gate, Term, has_vote, holds, mentions, score, size_of, weight_of }
 import ./implication { implies }
-import ./picking { count_holding, count_to_reach, fewest_terms, first_enough, least_weight }
+import ./picking {
+  count_holding, count_to_reach, fewest_terms, first_enough, least_weight, total_weight,
+}
 
 part knapsack
 
@@ -37,6 +39,9 @@ pub spec fn narrows(part: Formula, whole: Formula) -> Bool {
 // One term of a gate, with the fewest places that it could cost.
 type Option { term: Term, price: Int, example: Formula }
   claim is_floor_of_places(@price, @term.formula) and narrows(@example, @term.formula)
+
+// The term with its price in place of its weight.
+fn Option.priced(self) -> Term { Term { weight: @price, formula: @term.formula } }
 
 spec fn terms_of(options: [Option]) -> [Term] { options.map(option => option.term) }
 spec fn size_of_all(terms: [Term]) -> Int { terms.sum(term => size_of(term.formula)) }
@@ -89,7 +94,7 @@ fn least_price(count: Int, options: [Option]) -> Int {
     if count_holding(terms, votes) >= count { places_won_in(terms, votes) >= result }
   }
 
-  prices = options.map(option => Term { weight: option.price, formula: option.term.formula })
+  prices = options.map(option => option.priced())
   prove weight_of(prices) <= size
   prove every votes: [Bool] {
     count_holding(prices, votes) == count_holding(terms, votes)
@@ -105,8 +110,9 @@ fn price_in_order(need: Int, options: [Option]) -> Int {
   claim 0 <= result <= size_of_all(terms_of(options))
 
   count = count_to_reach(need, options.map(option => option.term))
-  prove options.sum(option => option.price) <= size_of_all(terms_of(options))
-  options[..count].sum(option => option.price)
+  prices = options.map(option => option.priced())
+  prove weight_of(prices) <= size_of_all(terms_of(options))
+  total_weight(prices[..count])
 }
 
 // Takes the options in order, until they're enough for their gate.

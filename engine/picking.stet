@@ -40,7 +40,16 @@ pub fn least_weight(count: Int, terms: [Term]) -> Int {
     order_is_ignored(sorted, terms, votes)
   }
 
-  sorted[..count].sum(term => term.weight)
+  total_weight(sorted[..count])
+}
+
+pub fn total_weight(terms: [Term]) -> Int {
+  proved require weight_of(terms) <= Int.max_value()
+  claim result == weight_of(terms) and result >= 0
+
+  var total = 0
+  for term in terms { total += term.weight }
+  total
 }
 
 // A gate over as many of the first terms as it takes to weigh `need`.

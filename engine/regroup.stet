@@ -16,17 +16,20 @@ pub spec fn mentions_site(formula: Formula, site: Int, site_of: [Int]) -> Bool {
   any member in 0..site_of.size { site_of[member] == site and mentions(formula, member) }
 }
 
+pub spec fn is_by_site(regrouped: Formula, formula: Formula, site_of: [Int]) -> Bool {
+  (if formula is :settled(_) { regrouped == formula } else { regrouped is not :settled(_) })
+    and (every votes: [Bool] {
+      holds(regrouped, votes) == holds(formula, spread(votes, site_of))
+    })
+    and every site: Int {
+      if mentions(regrouped, site) { mentions_site(formula, site, site_of) }
+    }
+}
+
 // Terms that come out the same are merged, so a threshold over members has one place for each site.
 pub fn by_site(formula: Formula, site_of: [Int]) -> Formula {
   proved require is_numbered_below(formula, site_of.size)
-  claim if formula is :settled(_) { result == formula } else { result is not :settled(_) }
-  claim every votes: [Bool] {
-    holds(result, votes) == holds(formula, spread(votes, site_of))
-  }
-
-  claim every site: Int {
-    if mentions(result, site) { mentions_site(formula, site, site_of) }
-  }
+  claim is_by_site(result, formula, site_of)
 
   match formula {
     :settled(_) => formula
