@@ -126,7 +126,7 @@ fn implies_by_weight(premise: Formula, conclusion: Formula) -> Bool {
   need - lead >= other_need
 }
 
-fn starts_before(term: Term, member: Int) -> Bool {
+pub fn starts_before(term: Term, member: Int) -> Bool {
   term.formula.first_member() is some(first) and first < member
 }
 
