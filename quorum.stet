@@ -15,6 +15,7 @@ import ./engine/minimal { find_minimal_groups, is_minimal }
 import ./engine/implication { are_votes_of, find_counterexample, implies }
 import ./engine/regroup { by_site, is_by_site, mentions_site, spread }
 import ./engine/required { implies_by_required_gate }
+import ./engine/split { Pair, find_fewest_shared }
 import ./engine/formula {
   Formula, Term, all_votes_hold, gate, has_vote, holds, mentions, more_votes_hold, needs_a_vote,
   score, weight_of,
@@ -28,6 +29,7 @@ part mattering
 part blocking
 part sites
 part fewest_to_block
+part fewest_to_split
 part proofs/blocking
 part proofs/fewest_to_block
 part proofs/mattering

@@ -76,3 +76,8 @@ fn number_sites(numbered: Set<Text>, sites: Sites?) -> SiteNumbers fails SiteErr
 
   SiteNumbers { names, numbers }
 }
+
+// The sites that these members are at, in the order of their numbers.
+fn SiteNumbers.sites_of(self, names: Set<Text>, numbered: Set<Text>) -> Set<Text> {
+  names_of(names.keys().map(name => @numbers[numbered.position(name) else never]), @names)
+}

@@ -175,21 +175,25 @@ pub fn Formula.given(self, member: Int, vote: Bool) -> Formula {
   }
 }
 
-// What's left of the formula if none of these members votes. It takes one pass, however many they
-// are.
-pub fn Formula.without(self, members: Set<Int>) -> Formula {
+// What's left of the formula once these members all give the same vote. It takes one pass, however
+// many they are.
+pub fn Formula.given_all(self, members: Set<Int>, vote: Bool) -> Formula {
   claim every member: Int {
     if mentions(result, member) { not members.has(member) and mentions(self, member) }
   }
 
   claim every votes: [Bool] {
-    if every member in members { not has_vote(votes, member) } {
+    if every member in members { has_vote(votes, member) == vote } {
       holds(result, votes) == holds(self, votes)
     }
   }
 
+  claim every votes: [Bool] {
+    if vote and holds(self, votes) { holds(result, votes) }
+  }
+
   match self {
-    :member(member) if members.has(member) => :settled(false)
+    :member(member) if members.has(member) => :settled(vote)
     :member(_) | :settled(_) => self
     :gate(Gate { need, terms, .. }) => {
       var rest = List<Term>()
@@ -201,12 +205,16 @@ pub fn Formula.without(self, members: Set<Int>) -> Formula {
         }
 
         invariant every votes: [Bool] {
-          if every member in members { not has_vote(votes, member) } {
+          if every member in members { has_vote(votes, member) == vote } {
             score(rest, votes) == score(terms[..at], votes)
           }
         }
 
-        rest.push(Term { weight: term.weight, formula: term.formula.without(members) })
+        invariant every votes: [Bool] {
+          not vote or score(rest, votes) >= score(terms[..at], votes)
+        }
+
+        rest.push(Term { weight: term.weight, formula: term.formula.given_all(members, vote) })
       }
 
       gate(need, rest)

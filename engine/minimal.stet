@@ -67,7 +67,7 @@ pub fn find_minimal_groups(formula: Formula, count: Size, edit budget: Budget) -
   lone = alone.keys().sorted()
 
   // No other minimal group has one of those members.
-  rest = formula.without(alone)
+  rest = formula.given_all(alone, false)
   prove is_parted(formula, lone, rest, count)
   var others = List<List<Bool>>(), is_complete = true
   start = Branch { chosen: List.filled(count, false), allowed: rest, rest }

@@ -197,3 +197,18 @@ pub fn Model.fewest_to_block(self, replies: Replies, sites: quorum.Sites?) -> In
 
   counts.min()
 }
+
+// The fewest that two groups can share.
+pub fn fewest_to_split(first: Model, second: Model, sites: quorum.Sites?) -> Int {
+  counts = List.filled_by(everyone + 1, group => count_of(group, sites))
+  passes_second = List.filled_by(everyone + 1, group => second.accepts(group))
+  var fewest = counts[everyone]
+  for one in 0..=everyone {
+    if not first.accepts(one) { continue }
+    for other in 0..=everyone {
+      if passes_second[other] { fewest = min(fewest, counts[one & other]) }
+    }
+  }
+
+  fewest
+}
