@@ -46,9 +46,11 @@ pub spec fn is_counted(number: Int, names: Set<Text>, named: Set<Text>, sites: S
 data SiteNumbers { names: Set<Text>, numbers: List<Int> }
 
 spec fn SiteNumbers.are_of(self, numbered: Set<Text>, sites: Sites?) -> Bool {
-  @numbers.size == numbered.size and every member, number in @numbers {
-    0 <= number < @names.size and @names.key_at(number) == site_of(numbered.key_at(member), sites)
-  }
+  @names.size <= @numbers.size
+    and @numbers.size == numbered.size
+    and every member, number in @numbers {
+      0 <= number < @names.size and @names.key_at(number) == site_of(numbered.key_at(member), sites)
+    }
 }
 
 // Numbers the sites in the order that they first appear among these members.
@@ -63,7 +65,7 @@ fn number_sites(numbered: Set<Text>, sites: Sites?) -> SiteNumbers fails SiteErr
 
   var names = Set<Text>(), numbers = List<Int>()
   for member in 0..numbered.size {
-    invariant numbers.size == member
+    invariant numbers.size == member and names.size <= member
     invariant every done, number in numbers {
       0 <= number < names.size and given.get(numbered.key_at(done)) == names.key_at(number)
     }

@@ -64,7 +64,7 @@ pub fn find_fewest(formula: Formula, count: ProofOnly<Size>, edit budget: Budget
 }
 
 // What a search is charged for each gate and member of a formula that it estimates and branches on.
-const passes_per_branch = 8
+pub const passes_per_branch = 8
 
 // Looks for fewer than `best`, among the groups that have the chosen members and make the rest
 // hold. An estimate is exact once the members with several places are decided, so it only branches

@@ -222,6 +222,44 @@ pub fn Formula.given_all(self, members: Set<Int>, vote: Bool) -> Formula {
   }
 }
 
+pub spec fn are_opposed(formula: Formula, votes: [Bool], against: [Bool]) -> Bool {
+  every member: Int {
+    if mentions(formula, member) { has_vote(votes, member) != has_vote(against, member) }
+  }
+}
+
+pub spec fn is_opposite(blocks: Formula, formula: Formula) -> Bool {
+  every votes: [Bool], against: [Bool] {
+    if are_opposed(formula, votes, against) { holds(blocks, against) != holds(formula, votes) }
+  }
+}
+
+// A formula that holds for the members who can block this one.
+pub fn Formula.opposite(self) -> Formula {
+  claim is_opposite(result, self)
+
+  match self {
+    :settled(value) => :settled(not value)
+    :member(_) => self
+    :gate(Gate { need, terms, .. }) => {
+      var blocks = List<Term>(), total = 0
+      for at, term in terms {
+        invariant total == weight_of(blocks) and total == weight_of(terms[..at])
+        invariant every votes: [Bool], against: [Bool] {
+          if are_opposed(self, votes, against) {
+            score(blocks, against) == total - score(terms[..at], votes)
+          }
+        }
+
+        blocks.push(Term { weight: term.weight, formula: term.formula.opposite() })
+        total += term.weight
+      }
+
+      gate(total - need + 1, blocks)
+    }
+  }
+}
+
 pub fn Formula.holds_with(self, votes: [Bool]) -> Bool {
   proved require is_numbered_below(self, votes.size)
   claim result == holds(self, votes)

@@ -28,6 +28,7 @@ pub fn find_counterexample(premise: Formula, conclusion: Formula, edit budget: B
     fails OutOfBudget {
   claim if succeeds and result is none { implies(premise, conclusion) }
   claim if succeeds and result is some(voters) { is_counterexample(voters, premise, conclusion) }
+  claim budget.left <= (old budget).left
 
   var known = Set<(Formula, Formula)>()
   search(premise, conclusion, edit known, edit budget)

@@ -1,11 +1,14 @@
 // Finds how few sites the shared members of two groups can be at, if each satisfies its formula.
 
-import ./budget { Budget }
-import ./fewest { are_enough, find_fewest, have_voted, is_floor, members_are_enough, turnout }
-import ./formula {
-  Formula, all_votes_hold, has_vote, holds, is_numbered_below, mentions, more_votes_hold,
+import ./budget { Budget, OutOfBudget }
+import ./fewest {
+  are_enough, find_fewest, have_voted, is_floor, members_are_enough, passes_per_branch, turnout,
 }
-import ./implication { implies }
+import ./formula {
+  Formula, all_votes_hold, are_opposed, has_vote, holds, is_numbered_below, is_opposite, mentions,
+  more_votes_hold,
+}
+import ./implication { are_votes_of, find_counterexample, implies, is_counterexample }
 import ./regroup { by_site, is_by_site, spread }
 import ./sharing { both, evened, must_share }
 import ./sparing { take_sparingly }
@@ -50,9 +53,13 @@ pub spec fn Pair.contests(self, member: Int) -> Bool {
   mentions(@first, member) and mentions(@second, member)
 }
 
-pub spec fn Pair.has_floor(self, floor: Int, site_of: [Int]) -> Bool {
+// Whether it takes this many sites to split, without using any that's barred.
+pub spec fn Pair.has_floor(self, floor: Int, barred: Set<Int>, site_of: [Int]) -> Bool {
   every sites: [Bool], one: [Bool], other: [Bool] {
-    if @splits_at(sites, one, other, site_of) { turnout(sites) >= floor }
+    if @splits_at(sites, one, other, site_of)
+        and every site in barred { not has_vote(sites, site) } {
+      turnout(sites) >= floor
+    }
   }
 }
 
@@ -63,13 +70,126 @@ pub fn find_fewest_shared(
   known: Int,
   edit budget: Budget,
 ) -> FewestShared {
-  proved require pair.is_sited(site_of) and pair.first is not :settled(_)
+  proved require pair.is_sited(site_of) and pair.first is not :settled(_) and known >= 0
   claim pair.is_won_by(result.example)
-  claim result.floor == known or (result.floor > known and pair.has_floor(result.floor, site_of))
+  claim result.floor == known
+    or (result.floor > known and pair.has_floor(result.floor, Set(), site_of))
 
   needed = find_fewest(pair.sites_needed(site_of), proof_only(site_of.size), edit budget)
   example = pair.groups_around(Set.of(needed.example), site_of, edit budget)
-  FewestShared { floor: max(needed.floor, known), example }
+  start = max(needed.floor, known)
+
+  // Each search that finds nothing raises the floor, so the first split that's found is the best.
+  size = example.count_shared(site_of)
+  for floor in start..size {
+    invariant floor == known or (floor > known and pair.has_floor(floor, Set(), site_of))
+
+    found = search(pair, floor, Set(), site_of, edit budget) catch _ {
+      return FewestShared { floor, example }
+    }
+
+    if found is some(groups) { return FewestShared { floor, example: groups } }
+  }
+
+  FewestShared { floor: max(start, size), example }
+}
+
+fn Groups.count_shared(self, site_of: [Int]) -> Int {
+  proved require every member in @one { 0 <= member < site_of.size }
+
+  Set.of(Set.of(@one).intersection(Set.of(@other)).keys().map(member => site_of[member])).size
+}
+
+// Looks for groups that share members at no more than `limit` sites. It takes one site after
+// another, and either shares everyone there or bars it.
+fn search(pair: Pair, limit: Int, barred: Set<Int>, site_of: [Int], edit budget: Budget) -> Groups?
+    fails OutOfBudget {
+  proved require pair.is_sited(site_of) and limit >= 0
+  claim if succeeds and result is some(groups) { pair.is_won_by(groups) }
+  claim if succeeds and result is none { pair.has_floor(limit + 1, barred, site_of) }
+  claim budget.left <= (old budget).left
+  decreases budget.left
+
+  budget.spend(barred.size)
+  budget.spend_each(pair.first.size(), passes_per_branch)
+  budget.spend_each(pair.second.size(), passes_per_branch)
+  needed = pair.sites_needed(site_of).given_all(barred, false)
+  if needed is :settled(false) { return none }
+  var no_budget = Budget(0)
+  fewest = find_fewest(needed, proof_only(site_of.size), edit no_budget)
+  if fewest.floor > limit { return none }
+
+  // The sites that the weights call for are the likeliest to do.
+  next = if limit == 0 {
+    none
+  } else {
+    fewest.example.first() else pair.contested_site(barred, site_of)
+  }
+
+  site = next else {
+    // Nobody else can be shared, so the first group has to leave the second formula unblocked.
+    blocks = pair.second.opposite()
+    proof only_disjoint_splits_count(pair, blocks, limit, barred, site_of)
+    one = try find_counterexample(pair.first, blocks, edit budget)
+    other = pair.second.members().difference(Set.of(one)).keys()
+    proof counterexample_splits(pair, blocks, one, other, site_of)
+    return Groups { one, other }
+  }
+
+  shared = Groups {
+    one: members_at(site, pair.first, site_of),
+    other: members_at(site, pair.second, site_of),
+  }
+
+  rest = Pair {
+    first: pair.first.given_all(Set.of(shared.one), true),
+    second: pair.second.given_all(Set.of(shared.other), true),
+  }
+
+  proof stays_sited(pair.first, rest.first, site_of)
+  proof stays_sited(pair.second, rest.second, site_of)
+
+  // allow(deep-input): Each level has one more site decided, so n levels cost over n * n / 2 steps.
+  if search(rest, limit - 1, barred, site_of, edit budget) is some(groups) {
+    return Groups { one: groups.one + shared.one, other: groups.other + shared.other }
+  }
+
+  var more_barred = copy barred
+  more_barred.add(site)
+  found = search(pair, limit, more_barred, site_of, edit budget)
+  if found is none {
+    proof floor_of_both_choices(pair, rest, site, limit, barred, more_barred, site_of)
+  }
+
+  found
+}
+
+// A site that isn't barred, and has a member who's in both formulas.
+fn Pair.contested_site(self, barred: Set<Int>, site_of: [Int]) -> Int? {
+  proved require @is_sited(site_of)
+  claim if result is none { @is_barred_by(barred, site_of) }
+
+  wanted = @second.members()
+  for member in @first.members() {
+    if wanted.has(member) and not barred.has(site_of[member]) { return site_of[member] }
+  }
+
+  none
+}
+
+spec fn Pair.is_barred_by(self, barred: Set<Int>, site_of: [Int]) -> Bool {
+  every member in 0..site_of.size {
+    if @contests(member) { barred.has(site_of[member]) }
+  }
+}
+
+fn members_at(site: Int, formula: Formula, site_of: [Int]) -> List<Int> {
+  proved require is_numbered_below(formula, site_of.size)
+  claim every member: Int {
+    result.has(member) == (mentions(formula, member) and site_of[member] == site)
+  }
+
+  formula.members().keys().filter(member => site_of[member] == site)
 }
 
 // A formula that holds for the sites of the shared members, in every split.
@@ -105,20 +225,28 @@ fn Pair.groups_around(self, sites: Set<Int>, site_of: [Int], edit budget: Budget
   taken = take_sparingly(@first, free).taken
   proof members_are_enough(taken, @first)
   one = taken.members()
+  prove every member: Int { one.keys().has(member) == mentions(taken, member) }
+  prove are_enough(one.keys(), @first)
 
   outsiders = wanted.difference(one)
   rest = @second.given_all(outsiders, true)
   proof stays_sited(@second, rest, site_of)
   found = find_fewest(by_site(rest, site_of), proof_only(site_of.size), edit budget)
   shared = Set.of(found.example)
-  other = wanted.filter(member => outsiders.has(member) or shared.has(site_of[member])).keys()
+  other = wanted.keys().filter(member => outsiders.has(member) or shared.has(site_of[member]))
   prove every votes: [Bool] {
     if have_voted(other, votes) { holds(@second, votes) }
   } by {
     spec site_votes = range_list(0, site_of.size).map(site => shared.has(site))
     prove have_voted(found.example, site_votes)
+    prove every member in outsiders { other.has(member) }
+    prove every member in 0..site_of.size {
+      if mentions(rest, member) and shared.has(site_of[member]) { other.has(member) }
+    }
+
     more_votes_hold(rest, spread(site_votes, site_of), votes)
   }
 
+  prove are_enough(other, @second)
   Groups { one: one.keys(), other }
 }

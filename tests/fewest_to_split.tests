@@ -1,5 +1,5 @@
 import quorum {
-  Rule, Sites, Split, Steps, at_least, check_overlap, fewest_to_split, majority, weighted,
+  Rule, Sites, Split, Steps, at_least, check_overlap, fewest_to_split, majority, member, weighted,
 }
 import random
 import ./model
@@ -47,7 +47,7 @@ fn expect_exactly(number: Int, first: Rule, second: Rule, sites: Sites? = none) 
   expect range.floor == number and range.number == number
 }
 
-fn letters(text: Str) -> List<Rule> { text.char_list().map(letter => quorum.member("{letter}")) }
+fn letters(text: Str) -> List<Rule> { text.char_list().map(letter => member("{letter}")) }
 
 test "one member or region can split two of three regions" {
   rule = uneven_regions()
@@ -64,7 +64,8 @@ test "eight members or organizations can split 14 of 20, and so can a site with 
   expect range.floor <= 8 <= range.number
 }
 
-test "three of ten sites can split two thirds of a stake" {
+test "twelve members, or three of ten sites, can split two thirds of a stake" {
+  expect_exactly(12, stake(), stake())
   expect_exactly(3, stake(), stake(), sites_by(stake(), at => (at + 1) % 10))
 }
 
@@ -85,6 +86,13 @@ test "rules that differ by a member share two members, who can be at one site" {
 
 test "a need of 5 from four members who weigh 2 takes three of them" {
   rule = weighted(5, letters("abcd").map(letter => letter.weighing(2)))
+  expect_exactly(2, rule, rule)
+}
+
+test "a search shows that more is shared than the weights call for, if the rest can't be divided" {
+  // Sharing a would leave b, c and d, and each group would need two of them.
+  rule = weighted(7, [member("a").weighing(4)] + letters("bcd").map(letter => letter.weighing(2)))
+  expect ask(rule, rule, 0) is Range { floor: 1, number: 2, .. }
   expect_exactly(2, rule, rule)
 }
 
@@ -114,6 +122,7 @@ test "the model's answer is in any range, which says no less than the overlap ch
   for budget in [0, 30, 100, 300, 1_000, 10_000, quorum.default_budget] {
     range = ask(first.rule(), second.rule(), budget, sites)
     expect range.floor <= fewest <= range.number
+    if budget == quorum.default_budget { expect range.floor == range.number }
     match check_overlap(first.rule(), second.rule(), budget) {
       :always => expect range.floor >= 1
       :disjoint(_, _) => expect range.number == 0
