@@ -14,6 +14,26 @@ pub type FewestToSplit =
 // were given.
 pub data Split { first: Set<Text>, second: Set<Text>, shared: Set<Text>, sites: Set<Text> }
 
+// Whether the members that two satisfying groups share are never at fewer sites than this.
+pub spec fn always_share(floor: Int, first: Rule, second: Rule, sites: Sites?) -> Bool {
+  every one: Group, other: Group, lost: Group {
+    if satisfies(one, first)
+        and satisfies(other, second)
+        and are_within(one.intersection(other), lost, sites) {
+      lost.size() >= floor
+    }
+  }
+}
+
+pub spec fn Split.shows(self, number: Int, first: Rule, second: Rule, sites: Sites?) -> Bool {
+  satisfies(as_group(@first), first)
+    and satisfies(as_group(@second), second)
+    and (every name: Text {
+      @shared.has(name) == (@first.has(name) and @second.has(name))
+    })
+    and is_counted(number, @shared, @sites, sites)
+}
+
 // To ask about one rule, pass it twice. Members that a group doesn't need are left out of it, as
 // far as the budget lasts.
 pub fn fewest_to_split(
@@ -22,6 +42,28 @@ pub fn fewest_to_split(
   budget: Steps = default_budget,
   sites: Sites? = none,
 ) -> FewestToSplit fails SiteError {
+  claim succeeds == (has_sites(first, sites) and has_sites(second, sites))
+  claim if succeeds {
+    match result {
+      :exactly(number, example) =>
+        always_share(number, first, second, sites) and example.shows(number, first, second, sites)
+      :between(floor, number, example) => floor < number
+        and always_share(floor, first, second, sites)
+        and example.shows(number, first, second, sites)
+    }
+  }
+
+  // It never knows less than the overlap check does with the same budget.
+  claim if succeeds {
+    match check_overlap(first, second, budget) {
+      :always => result is :exactly(floor, _) | :between(floor, _, _) and floor >= 1
+      :disjoint(_, _) => result is :exactly(0, _)
+      :unfinished => true
+    }
+  }
+
+  claim terminates
+
   numbered = first.members().union(second.members())
   numbering = number_sites(numbered, sites)
 
@@ -36,12 +78,35 @@ pub fn fewest_to_split(
     second: Tally(second).formula_for(:yes, numbered),
   }
 
+  proof encodes_a_rule(pair.first, first, numbered)
+  proof encodes_a_rule(pair.second, second, numbered)
   var work = Budget(budget)
   found = find_fewest_shared(pair, numbering.numbers, Int(overlap is :always), edit work)
-  one = first.trimmed(first.group_of(found.example.one, numbered), edit work)
-  other = second.trimmed(second.group_of(found.example.other, numbered), edit work)
+  prove always_share(found.floor, first, second, sites) by {
+    if found.floor > Int(overlap is :always) {
+      floor_is_always_shared(found.floor, pair, first, second, numbered, numbering, sites)
+    } else if overlap is :always {
+      overlap_is_always_shared(first, second, sites)
+    }
+  }
+
+  one = first.trimmed(
+    first.group_of(found.example.one, proof_only(pair.first), numbered),
+    edit work,
+  )
+  other = second.trimmed(
+    second.group_of(found.example.other, proof_only(pair.second), numbered),
+    edit work,
+  )
   shared = one.intersection(other)
-  lost = numbering.sites_of(shared, numbered)
+  lost = numbering.sites_of(shared, numbered, proof_only(sites))
+  prove every name: Text {
+    if shared.has(name) { lost.has(site_of(name, sites)) }
+  }
+
+  prove are_within(as_group(shared), as_group(lost), sites)
+  prove are_within(as_group(one).intersection(as_group(other)), as_group(lost), sites)
+  prove lost.size >= found.floor
   example = Split {
     first: one,
     second: other,
@@ -57,6 +122,18 @@ pub fn fewest_to_split(
 }
 
 // The names of some members, in the order that they first appear in this rule.
-fn Rule.group_of(self, numbers: [Int], numbered: Set<Text>) -> Set<Text> {
-  @members().intersection(names_of(numbers, numbered))
+fn Rule.group_of(
+  self,
+  numbers: [Int],
+  passes: ProofOnly<Formula>,
+  numbered: Set<Text>,
+) -> Set<Text> {
+  proved require is_formula_of(passes, self, numbered) and are_enough(numbers, passes)
+  claim satisfies(as_group(result), self) and numbered.has_all(result)
+
+  names = names_of(numbers, numbered)
+  prove have_voted(numbers, votes_for(:yes, as_group(names), numbered))
+  ordered = @members().intersection(names)
+  proof larger_group_satisfies(self, as_group(names), as_group(ordered))
+  ordered
 }

@@ -32,6 +32,7 @@ part fewest_to_block
 part fewest_to_split
 part proofs/blocking
 part proofs/fewest_to_block
+part proofs/fewest_to_split
 part proofs/mattering
 
 // How much work a search may do. A step is a visit to one threshold or member, so it doesn't depend

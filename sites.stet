@@ -29,7 +29,9 @@ pub spec fn has_sites(rule: Rule, sites: Sites?) -> Bool {
 }
 
 pub spec fn are_within(group: Group, lost: Group, sites: Sites?) -> Bool {
-  every name in group.keys() { lost.has(site_of(name, sites)) }
+  every name: Text {
+    if group.has(name) { lost.has(site_of(name, sites)) }
+  }
 }
 
 // Whether an example with these members names just their sites, and is as large as its number says.
@@ -80,6 +82,30 @@ fn number_sites(numbered: Set<Text>, sites: Sites?) -> SiteNumbers fails SiteErr
 }
 
 // The sites that these members are at, in the order of their numbers.
-fn SiteNumbers.sites_of(self, names: Set<Text>, numbered: Set<Text>) -> Set<Text> {
-  names_of(names.keys().map(name => @numbers[numbered.position(name) else never]), @names)
+fn SiteNumbers.sites_of(
+  self,
+  names: Set<Text>,
+  numbered: Set<Text>,
+  sites: ProofOnly<Sites?>,
+) -> Set<Text> {
+  proved require @are_of(numbered, sites) and numbered.has_all(names)
+  claim every name in names { result.has(site_of(name, sites)) }
+  claim every site in result {
+    any name in names { site_of(name, sites) == site }
+  }
+
+  claim if sites is none { result.size == names.size }
+
+  numbers = names.keys().map(name => @numbers[numbered.position(name) else never])
+  prove every at, number in numbers {
+    0 <= number < @names.size and @names.key_at(number) == site_of(names.key_at(at), sites)
+  }
+
+  found = names_of(numbers, @names)
+  prove every at in 0..numbers.size { found.has(site_of(names.key_at(at), sites)) }
+  prove if sites is none { names.size <= found.size } by {
+    pigeonhole(names.keys(), name => name, found.keys())
+  }
+
+  found
 }
