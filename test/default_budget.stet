@@ -1,6 +1,9 @@
 // Checks what README.md says of the default budget, at full size. No proof covers this, since a
 // search that gave up at once would meet every claim.
-import quorum { Rule, RuleError, Tally, all_of, any_of, check_overlap, majority, member, weighted }
+import quorum {
+  Part, Rule, RuleError, Sites, Tally, all_of, any_of, check_overlap, fewest_to_split, majority,
+  member, weighted,
+}
 
 data Untrue { sentence: Text }
 
@@ -58,6 +61,75 @@ fn check_blocking() {
   )
 }
 
+// The fewest of these weights that add up to more than a third of them all.
+fn fewest_over_a_third(weights: [Int]) -> Int {
+  total = weights.sum()
+  var count = 0, left = total
+  for weight in reverse weights.sorted() {
+    if left <= total * 2 / 3 { break }
+    left -= weight
+    count += 1
+  }
+
+  count
+}
+
+fn check_fewest_among_100_000() {
+  rule = two_thirds_of_stake(100_000)
+  weights = List.filled_by(100_000, at => 1_000_000_000 / (at + 10))
+  confirm(
+    "one threshold over 100,000 is exact",
+    rule.fewest_to_block() is :exactly(count, _) and count == fewest_over_a_third(weights),
+  )
+  for site_count in [2, 1_000, 50_001] {
+    var sites = Sites(), totals = List.filled(site_count, 0)
+    for at, weight in weights {
+      sites["node{at}"] = "site{at % site_count}"
+      totals[at % site_count] += weight
+    }
+
+    confirm(
+      "one threshold over 100,000 is exact with sites",
+      rule.fewest_to_block(sites: sites) is :exactly(lost, _)
+        and lost == fewest_over_a_third(totals),
+    )
+  }
+
+  even = majority(nodes(0, 100_000))
+  confirm("two can split a majority of 100,000", fewest_to_split(even, even) is :exactly(2, _))
+}
+
+// These have size 1,000, and are made to cost the search as much as they can.
+fn check_costliest_fewest() {
+  // Blocking takes nearly everyone, so the tables are as large as they get.
+  var parts = List.filled_by(987, at => member("node{at}").weighing(1_000_000 + at))
+  for name in ["x", "y", "z"] {
+    parts.push(any_of([member(name), member("{name}2")]).weighing(2_000_000))
+    parts.push(member(name).weighing(1))
+  }
+
+  confirm(
+    "three members with several places are exact",
+    weighted(5_000_000, parts).fewest_to_block() is :exactly(_, _),
+  )
+
+  // Each site is in many thresholds, and few of those are decided until most sites are.
+  var sites = Sites(), racks = List<Part>()
+  for rack in 0..90 {
+    for at in 0..10 { sites["node{10 * rack + at}"] = "site{at}" }
+    weights = List.filled_by(
+      10,
+      at => member("node{10 * rack + at}").weighing(100 + (rack + 1) * (at + 3) % 97),
+    )
+    racks.push(weighted(300, weights).weighing(1))
+  }
+
+  confirm(
+    "ten sites are exact",
+    weighted(10, racks).fewest_to_block(sites: sites) is :exactly(_, _),
+  )
+}
+
 fn wrapped(take rule: Rule, levels: Int) -> Rule fails RuleError {
   for _ in 0..levels { rule = weighted(1, [rule.weighing(1)]) }
   rule
@@ -95,11 +167,20 @@ fn check_stack() {
 
   either = any_of(nodes(0, 3_500) + [nested])
   confirm("a deep search for blocking groups stops", either.blocking_groups() == :unfinished([]))
+
+  // The estimates of the fewest follow the nesting too.
+  confirm(
+    "a deep rule's fewest to split is found",
+    fewest_to_split(rule, all_of([member("other"), nested])) is :exactly(1, _),
+  )
+  confirm("a deep rule's fewest to block is found", either.fewest_to_block() is :exactly(3_501, _))
 }
 
 fn main() {
   check_overlaps()
   check_blocking()
+  check_fewest_among_100_000()
+  check_costliest_fewest()
   check_vetoes()
   check_stack()
 }

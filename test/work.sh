@@ -24,3 +24,6 @@ check() {
 check "run(each(jobs()), each(Shape.all), $budget)"
 check "list_buried_vetoes(each(false, true), $budget)"
 check "compare_buried_parts(each(false, true), $budget)"
+check "ask_fewest_to_block(each(Shape.all), each(false, true), $budget)"
+check "ask_fewest_to_split(each(Shape.all), each(Shape.all), each(false, true), $budget)"
+check "ask_fewest_when_buried(each(false, true), $budget)"

@@ -1,5 +1,5 @@
 // Runs each call on the largest weights, the deepest nesting and a very large cluster.
-import quorum { Rule, Tally, check_overlap, majority, member, weighted }
+import quorum { Rule, Tally, check_overlap, fewest_to_split, majority, member, weighted }
 import ./samples { nodes }
 
 test "weights that add up to the largest Int don't overflow" {
@@ -10,6 +10,10 @@ test "weights that add up to the largest Int don't overflow" {
   expect (check_overlap(rule, rule) is :always) == (need > most / 2)
   expect (check_overlap(rule, weighted(1, parts)) is :always) == (need == most)
   expect rule.blocking_groups() is :complete([_, ..])
+  to_block = if need > most / 2 + 1 { 1 } else if need > 1 { 2 } else { 3 }
+  expect rule.fewest_to_block() is :exactly(blockers, _) and blockers == to_block
+  to_split = if need == most { 3 } else if need > most / 2 + 1 { 2 } else { Int(need > most / 2) }
+  expect fewest_to_split(rule, rule) is :exactly(shared, _) and shared == to_split
   c_matters = need == 1 or need == most / 2 + 1 or need == most
   expected: Set<Text> = if c_matters { rule.members() } else { Set.of(["a", "b"]) }
   expect Tally(rule).who_matters() == :exactly(expected)
@@ -33,7 +37,10 @@ test "the deepest rule fits on the stack in every call" {
   expect check_overlap(rule, member("node0")) is :disjoint(_, _)
   expect rule.blocking_groups(budget: 1_000_000) is :unfinished(_)
   expect tally.who_matters(budget: 1_000_000) is :at_most(_)
+  expect rule.fewest_to_block() is :exactly(1, _)
+  expect fewest_to_split(rule, rule) is :exactly(1, _)
   tally.record("node999", :yes)
+  expect tally.fewest_to_block() is :exactly(2, _)
   tally.record("node998", :yes)
   expect tally.verdict() == :passed
 }

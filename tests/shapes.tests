@@ -1,6 +1,9 @@
 // Large rules of very different shapes over the same members, for test/work.sh.
-import quorum { Rule, RuleError, Tally, all_of, any_of, check_overlap, majority, member, weighted }
-import ./samples { any_line, federation, nodes, staked }
+import quorum {
+  Rule, RuleError, Sites, Tally, all_of, any_of, check_overlap, fewest_to_split, majority, member,
+  weighted,
+}
+import ./samples { any_line, federation, nodes, sites_by, staked }
 
 pub type Shape = wide | wrapped | chain | ladder | pairs | overruled | stakes | federated | grid
 
@@ -62,6 +65,29 @@ pub fn run(job: Job, shape: Shape, budget: quorum.Steps) {
   }
 }
 
+// A site for each member of two rules. Neighbors are at different ones, so each has many places.
+fn scattered(first: Rule, second: Rule) -> Sites {
+  var sites = sites_by(first, at => at % 37)
+  for name, site in sites_by(second, at => at % 37) { sites[name] = site }
+  sites
+}
+
+pub fn ask_fewest_to_block(shape: Shape, has_sites: Bool, budget: quorum.Steps) {
+  rule = shape.rule()
+  _ = rule.fewest_to_block(budget, if has_sites { scattered(rule, rule) } else { none })
+}
+
+pub fn ask_fewest_to_split(shape: Shape, other: Shape, has_sites: Bool, budget: quorum.Steps) {
+  first = shape.rule()
+  second = other.rule()
+  _ = fewest_to_split(
+    first,
+    second,
+    budget,
+    if has_sites { scattered(first, second) } else { none },
+  )
+}
+
 // Nests a rule as deep as it can go, under levels that each need it and a chair.
 fn buried(take rule: Rule) -> Rule fails RuleError {
   for level in 2..quorum.max_nesting {
@@ -85,4 +111,18 @@ pub fn compare_buried_parts(is_shared: Bool, budget: quorum.Steps) {
   others = List.filled_by(5_000, at => majority(nodes(from + 3 * at, from + 3 * at + 3)))
   overlap = check_overlap(buried(federation(5_000, 5_000)), buried(all_of(others)), budget)
   if is_shared and overlap is not :always { panic("both require the last organization") }
+}
+
+// Nor may an example be copied, or its terms sorted again, at each level above it.
+pub fn ask_fewest_when_buried(is_split: Bool, budget: quorum.Steps) {
+  var rule = weighted(1, nodes(0, 10_000).map(node => node.weighing(1)))
+  for level in 1..quorum.max_nesting {
+    rule = weighted(2, [
+      rule.weighing(2),
+      member("chair{level}").weighing(1),
+      member("clerk{level}").weighing(1),
+    ])
+  }
+
+  if is_split { _ = fewest_to_split(rule, rule, budget) } else { _ = rule.fewest_to_block(budget) }
 }
