@@ -3,7 +3,8 @@
 A Stet package for nested, weighted quorum rules, such as "two of three regions, each by a weighted
 majority". It says whether a vote has passed, has failed or is still open, and whose reply can still
 matter. It also lists the groups that can block a rule, and checks whether two separate groups could
-each satisfy one, as in a split brain. It uses no ports.
+each satisfy one, as in a split brain. And it says how many failures a rule survives: how few members
+or sites can block it, or split it by voting both ways. It uses no ports.
 
 Add it to your program with `stet add PATH/TO/THIS/FOLDER acme/quorum`, under any scope you like.
 
@@ -33,6 +34,23 @@ fn main() {
     :disjoint(one, other) => Console.print("{one.keys()} can split from {other.keys()}")
     :unfinished => Console.print("not known, so try a larger budget")
   }
+
+  // How few data centres can block the rule? Leave out `sites` to count members.
+  sites: quorum.Sites = Map.of_pairs([
+    ("ann", "oslo"), ("bo", "oslo"), ("cy", "reno"), ("di", "reno"), ("ed", "lima"), ("flo", "reno"),
+  ])
+
+  match rule.fewest_to_block(sites: sites) {
+    :exactly(count, example) => Console.print("{count} to block: {example.sites.keys().join(" ")}")
+    :between(floor, count, _) => Console.print("from {floor} to {count} to block")
+    :unblockable => Console.print("only a vote that has passed gives this")
+  }
+
+  // How few members could cause a split by voting both ways?
+  match quorum.fewest_to_split(rule, rule) {
+    :exactly(count, example) => Console.print("{count} to split: {example.shared.keys().join(" ")}")
+    :between(floor, count, _) => Console.print("from {floor} to {count} to split")
+  }
 }
 ```
 
@@ -50,13 +68,24 @@ demo/main.stet is a longer example.
 | `tally.who_matters(budget)` | The members whose reply could still decide the vote: `:exactly(names)`, or `:at_most(names)` if the budget ran out. `.members()` gives the names of either. |
 | `rule.blocking_groups(budget)`, `tally.blocking_groups(budget)` | The minimal groups that can make the vote fail. `:complete(groups)` has them all, smallest first. `:unfinished(groups)` has those that were found, and may lack the smallest of two or more (see Budgets). Members who can block alone come first, in the order that they first appear in the rule. |
 | `check_overlap(first, second, budget)` | `:always` if groups that satisfy the two rules must share a member, `:disjoint(one, other)` with two that don't, or `:unfinished`. |
+| `rule.fewest_to_block(budget, sites)`, `tally.fewest_to_block(budget, sites)` | How few members can make the vote fail: `:exactly(number, example)`, or `:between(floor, number, example)` if the budget ran out. The example has `members` and `sites`. A tally counts only those who haven't replied, so at any budget a failed vote gives exactly 0, and a passed one `:unblockable`. |
+| `fewest_to_split(first, second, budget, sites)` | How few members two groups can share, if each satisfies its rule: `:exactly` or `:between`, as above. It's 0 if they can be disjoint. The example has the groups `first` and `second`, their `shared` members, and `sites`. |
 
 Building a rule fails with a `RuleError` if a threshold is below 1 or above its total weight, if a
 weight is negative or the total overflows an Int, or if thresholds nest more than 1,000 deep.
 `record` fails with a `ReplyError` for a stranger or a changed reply, and then changes nothing.
 
+In a `:between`, **rely on the floor**: nothing smaller can block or split. The larger number is only
+the best example that was found.
+
+`sites` is optional, and maps each member's name to its site, such as a rack, a region or an operator.
+The numbers then count sites, which the example also names. To block, everyone at those sites says no,
+but replies that are already recorded stand. To split, the sites are those of the shared members. If a
+member has no site, the call fails with `:no_site(name)` for the first such member, taking the first
+rule first. Entries for strangers are ignored.
+
 ## Budgets
-The last three questions can take exponential time, so each has a budget. It counts visits to a
+The last five questions can take exponential time, so each has a budget. It counts visits to a
 threshold or a member, so an answer doesn't depend on the machine. Leave it out for the default of 10
 million steps. Using all of those took up to half a second and 400 MB in our trials, or a second and
 650 MB with nesting near the limit. Both grow with the budget, and 200 million steps took 5 GB. The
@@ -86,9 +115,25 @@ place in the rule lists them all, and a smaller one may list no group at all.
 **Beyond those, an unfinished list of blocking groups may lack the smallest ones.** It's sorted by
 size, but the search doesn't find groups in that order. For a rule that needs both a majority of 21
 and either of two auditors, the default budget lists 25,520 groups of 11, and not the two auditors,
-who can block together. It may even be empty. So if nobody is listed alone, only a `:complete` list
-tells you how few members can block. To ask whether one group blocks a rule, which needs no budget,
-use `not rule.is_satisfied_by(rule.members().difference(group))`.
+who can block together. It may even be empty. So to learn how few members can block, ask
+`fewest_to_block`. To ask whether one group blocks a rule, which needs no budget, use
+`not rule.is_satisfied_by(rule.members().difference(group))`.
+
+**The fewest to block or split** is exact with the default budget in these cases, where a rule's size
+counts its thresholds and places:
+
+- to block, without sites, at size up to 1,000 and any weights, if at most three members have several
+  places, or if the rule is all of several such rules, as a joint rule is
+- to block, at size up to 1,000, with up to ten sites
+- to block one threshold over 100,000 distinct members, with or without sites
+- to split a rule against itself, without sites, at size up to 1,000, if each member has one place and
+  each threshold's parts weigh the same.
+
+Elsewhere you may get a range. It can be wide if many members or sites have several places, or if two
+rules have different shapes: a joint rule of two stakes of 100 against one of its halves gave 1 to 11.
+Even a budget of 0 gives a range or an exact answer, from a few passes over the rules. The first
+estimate and the search each get the whole budget, as does the overlap check that `fewest_to_split`
+starts with. For a majority of a million, the fewest to block took 1.3 s, and the fewest to split 5 s.
 
 ## What's proved
 These hold for every rule, set of replies and budget, whenever the call returns.
@@ -108,12 +153,22 @@ These hold for every rule, set of replies and budget, whenever the call returns.
 - A list that has a group of two or more also has every member who can block alone.
 - If `check_overlap` says `:always`, no two disjoint groups satisfy the rules. The two groups of a
   `:disjoint` share no member and satisfy their rules.
+- Nothing smaller than an exact number or a floor can block or split, in members or in sites. In a
+  range, the floor is below the other number.
+- The example of the fewest to block does block, and has only members who haven't replied. The groups
+  of the fewest to split satisfy their rules, and `shared` is just what they have in common. Each
+  example has as many members or sites as its number says, and names just its members' sites.
+- The fewest to block is `:unblockable` just when the vote has passed. It's exactly 0 if the vote has
+  failed, and exactly 1 if anyone can block alone.
+- The fewest to split is exactly 0 if `check_overlap` finds a split with the same budget, and it or
+  its floor is at least 1 if that says `:always`.
+- Those two questions are refused just when sites are given and a member has none.
 
 It's also proved that every search ends, that no sum of weights overflows, and that no index is out
 of range. The package never calls `panic`.
 
 **Where the proofs stop.** They say that an answer is right, and not that you'll get one: a search
-that always said that its budget had run out would meet them. Nor do they limit time, memory or the
+that always said that its budget had run out, or gave a wide range, would meet them. Nor do they limit time, memory or the
 stack, or rule out a panic inside the standard library, such as for a Set that's full.
 
 **Checked at run time.** `stet add` reports 24 guards that could panic, and proves the others. That
@@ -131,12 +186,14 @@ can take half a minute, as can your program's first `stet prove`.
 
 - that the searches finish on ordinary rules, including those under Budgets, and stop at their budget
   on others
+- that the fewest to block or split is exact in the cases under Budgets, and on small rules
+- that an example of the sites that can block has everyone there who hasn't replied
 - that two rules which require the same majority get `:always`, and not `:unfinished`
 - that a search's work is in proportion to its budget and the size of the rules
 - that a large vote stays quick when you ask for the verdict after every reply
 - that the deepest nesting, and a search that's 3,500 levels deep, fit on the stack
 - that a counterexample has no spare members, if the budget lasts
-- the order of the members in a group, and of those who can block alone
+- the order of the members in a group, of sites, and of those who can block alone
 - which error a refusal gives, and its message.
 
 The tests also compare each answer with a model that tries every group of seven members, as a check

@@ -18,6 +18,8 @@ stet prove --thorough
 expected='open
 di ed flo
 passed
-no split is possible'
+no split is possible
+1 to block: reno
+1 to split: ann'
 test "$(stet run src/main.stet)" = "$expected"
 echo "importer: passed."
