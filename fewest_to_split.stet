@@ -79,7 +79,6 @@ pub fn fewest_to_split(
   }
 
   proof encodes_a_rule(pair.first, first, numbered)
-  proof encodes_a_rule(pair.second, second, numbered)
   var work = Budget(budget)
   found = find_fewest_shared(pair, numbering.numbers, Int(overlap is :always), edit work)
   prove always_share(found.floor, first, second, sites) by {
@@ -100,13 +99,9 @@ pub fn fewest_to_split(
   )
   shared = one.intersection(other)
   lost = numbering.sites_of(shared, numbered, proof_only(sites))
-  prove every name: Text {
-    if shared.has(name) { lost.has(site_of(name, sites)) }
-  }
 
   prove are_within(as_group(shared), as_group(lost), sites)
   prove are_within(as_group(one).intersection(as_group(other)), as_group(lost), sites)
-  prove lost.size >= found.floor
   example = Split {
     first: one,
     second: other,

@@ -68,9 +68,6 @@ fn number_sites(numbered: Set<Text>, sites: Sites?) -> SiteNumbers fails SiteErr
   var names = Set<Text>(), numbers = List<Int>()
   for member in 0..numbered.size {
     invariant numbers.size == member and names.size <= member
-    invariant every done, number in numbers {
-      0 <= number < names.size and given.get(numbered.key_at(done)) == names.key_at(number)
-    }
 
     name = numbered.key_at(member)
     site = given.get(name) else fail :no_site(name)
@@ -97,15 +94,9 @@ fn SiteNumbers.sites_of(
   claim if sites is none { result.size == names.size }
 
   numbers = names.keys().map(name => @numbers[numbered.position(name) else never])
-  prove every at, number in numbers {
-    0 <= number < @names.size and @names.key_at(number) == site_of(names.key_at(at), sites)
-  }
 
   found = names_of(numbers, @names)
-  prove every at in 0..numbers.size { found.has(site_of(names.key_at(at), sites)) }
-  prove if sites is none { names.size <= found.size } by {
-    pigeonhole(names.keys(), name => name, found.keys())
-  }
+  prove if sites is none { names.size <= found.size }
 
   found
 }

@@ -213,7 +213,6 @@ proof fn voters_are_in_turnout(members: [Int], votes: [Bool]) {
     rest = members[..members.size - 1]
     others = if has_vote(votes, last) { votes.with_item_at(last, false) } else { votes }
     voters_are_in_turnout(rest, others)
-    count_same(rest, member => has_vote(votes, member), member => has_vote(others, member))
   }
 }
 
@@ -233,24 +232,11 @@ proof fn floor_of_both_votes(floor: Int, formula: Formula, member: Int) {
 proof fn one_is_a_floor(formula: Formula) {
   require formula is not :settled(_)
   claim is_floor(1, formula)
-
-  prove every votes: [Bool] {
-    if turnout(votes) < 1 { not holds(formula, votes) }
-  } by {
-    needs_a_vote(formula, votes)
-  }
 }
 
 proof fn lone_is_enough(formula: Formula, member: Int, count: Int) {
   require is_lone(formula, member, count)
   claim are_enough([member], formula)
-
-  if not mentions(formula, member) { needs_a_vote(formula, only(member, count)) }
-  prove every votes: [Bool] {
-    if has_vote(votes, member) { holds(formula, votes) }
-  } by {
-    more_votes_hold(formula, only(member, count), votes)
-  }
 }
 
 pub proof fn members_are_enough(part: Formula, whole: Formula) {

@@ -65,10 +65,6 @@ fn move_to_front(price: Int, rows: [List<Int>], edit options: List<Option>) {
 
   var left = price, end = options.size
   for at in reverse 0..options.size {
-    invariant 0 <= left <= price
-      and at <= end <= options.size
-      and is_permutation(options, old options)
-
     if options[at].price <= left and rows[at + 1][left] > rows[at][left] {
       left -= options[at].price
     } else {

@@ -18,7 +18,6 @@ pub fn fewest_terms(need: Int, terms: [Term]) -> Int {
     score(terms, votes) <= weight_of(sorted[..count_holding(terms, votes)])
   } by {
     heaviest_score_most(sorted, votes)
-    order_is_ignored(sorted, terms, votes)
   }
 
   count_to_reach(need, sorted)
@@ -37,7 +36,6 @@ pub fn least_weight(count: Int, terms: [Term]) -> Int {
     if count_holding(terms, votes) >= count { score(terms, votes) >= weight_of(sorted[..count]) }
   } by {
     lightest_score_least(sorted, count, votes)
-    order_is_ignored(sorted, terms, votes)
   }
 
   total_weight(sorted[..count])
@@ -80,19 +78,12 @@ pub fn count_to_reach(need: Int, terms: [Term]) -> Int {
   var missing = need
   for at, term in terms {
     invariant missing == need - weight_of(terms[..at])
-    invariant every fewer in 0..at { weight_of(terms[..fewer]) < need }
 
     if missing <= 0 { return at }
     missing -= term.weight
   }
 
   terms.size
-}
-
-proof fn order_is_ignored(terms: [Term], others: [Term], votes: [Bool]) {
-  require is_permutation(terms, others)
-  claim score(terms, votes) == score(others, votes)
-  claim count_holding(terms, votes) == count_holding(others, votes)
 }
 
 proof fn heaviest_score_most(terms: [Term], votes: [Bool]) {

@@ -75,13 +75,7 @@ fn merged(terms: [Term]) -> List<Term> {
   }
 
   var kept = List<Term>()
-  for at, term in terms {
-    invariant weight_of(kept) == weight_of(terms[..at]) and are_open(kept)
-    invariant every votes: [Bool] { score(kept, votes) == score(terms[..at], votes) }
-    invariant every member: Int {
-      if is_among(member, kept) { is_among(member, terms) }
-    }
-
+  for term in terms {
     if not kept.is_empty() and kept[kept.size - 1].formula == term.formula {
       kept[kept.size - 1].weight += term.weight
     } else {

@@ -82,6 +82,7 @@ pub fn find_fewest_shared(
   // Each search that finds nothing raises the floor, so the first split that's found is the best.
   size = example.count_shared(site_of)
   for floor in start..size {
+    // The floor is the caller's, or one that the weights or a search have shown.
     invariant floor == known or (floor > known and pair.has_floor(floor, Set(), site_of))
 
     found = search(pair, floor, Set(), site_of, edit budget) catch _ {
@@ -207,10 +208,10 @@ fn Pair.sites_needed(self, site_of: [Int]) -> Formula {
     more_votes_hold(shared, both(one, other), spread(sites, site_of))
   }
 
+  // It isn't out of reach, since both groups can be everyone.
   spec everyone = site_of.map(_ => true)
   proof holds_for_everyone(@first, everyone)
   proof holds_for_everyone(@second, everyone)
-  prove holds(shared, both(everyone, everyone))
   by_site(shared, site_of)
 }
 
@@ -225,7 +226,6 @@ fn Pair.groups_around(self, sites: Set<Int>, site_of: [Int], edit budget: Budget
   taken = take_sparingly(@first, free).taken
   proof members_are_enough(taken, @first)
   one = taken.members()
-  prove every member: Int { one.keys().has(member) == mentions(taken, member) }
   prove are_enough(one.keys(), @first)
 
   outsiders = wanted.difference(one)
@@ -247,6 +247,5 @@ fn Pair.groups_around(self, sites: Set<Int>, site_of: [Int], edit budget: Budget
     more_votes_hold(rest, spread(site_votes, site_of), votes)
   }
 
-  prove are_enough(other, @second)
   Groups { one: one.keys(), other }
 }

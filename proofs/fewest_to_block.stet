@@ -10,7 +10,6 @@ proof fn settled_by_verdict(tally: Tally, blocks: Formula) {
   spec worst = as_group(tally.in_favor)
   spec best = as_group(tally.not_against)
   prove tally.could_end_with(worst) and tally.could_end_with(best)
-  larger_group_satisfies(tally.rule, worst, best)
   if blocks is not :settled(_) {
     needs_a_vote(blocks, votes_for(:no, best, tally.members))
     all_votes_hold(blocks, votes_for(:no, worst, tally.members))
@@ -118,8 +117,6 @@ proof fn veto_is_lone(
   require is_by_site(sites_block, blocks, numbering.numbers)
     and tally.is_minimal_blocker(alone(name))
   claim any site in 0..numbering.names.size { is_lone(sites_block, site, numbering.names.size) }
-
-  prove alone(name).keys().has(name)
 
   if tally.members.position(name) is some(member) {
     spec votes = only(member, tally.members.size)

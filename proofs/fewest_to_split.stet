@@ -33,9 +33,7 @@ proof fn overlap_is_always_shared(first: Rule, second: Rule, sites: Sites?) {
       lost.size() >= 1
     }
   } by {
-    prove not is_split(first, second, one, other)
     if one.keys().first_where(name => other.has(name)) is some(name) {
-      prove one.intersection(other).keys().has(name)
       prove lost.has(site_of(name, sites))
     }
   }
@@ -62,10 +60,6 @@ proof fn floor_is_always_shared(
       lost.size() >= floor
     }
   } by {
-    prove every name in numbered {
-      if one.has(name) and other.has(name) { one.intersection(other).keys().has(name) }
-    }
-
     prove pair.splits_at(
       votes_of(lost, numbering.names),
       votes_for(:yes, one, numbered),

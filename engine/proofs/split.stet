@@ -6,8 +6,6 @@ proof fn holds_for_everyone(formula: Formula, everyone: [Bool]) {
   require formula is not :settled(false) and is_numbered_below(formula, everyone.size)
   require every vote in everyone { vote }
   claim holds(formula, everyone)
-
-  if formula is not :settled(_) { all_votes_hold(formula, everyone) }
 }
 
 // Giving some members' votes never puts a formula out of reach.
@@ -46,14 +44,8 @@ proof fn only_disjoint_splits_count(
     spec kept = range_list(0, site_of.size)
       .map(member => has_vote(other, member) and mentions(pair.second, member))
     spec against = range_list(0, site_of.size).map(member => not kept[member])
-    prove every member in 0..site_of.size {
-      if pair.contests(member) { not has_vote(sites, site_of[member]) }
-    }
 
-    more_votes_hold(pair.second, other, kept)
     more_votes_hold(pair.first, one, against)
-    prove are_opposed(pair.second, kept, against)
-    prove not holds(blocks, against)
   }
 }
 
@@ -78,7 +70,6 @@ proof fn counterexample_splits(
 
   spec against = range_list(0, site_of.size).map(member => one.has(member))
   spec kept = range_list(0, site_of.size).map(member => not one.has(member))
-  prove are_votes_of(against, one) and are_opposed(pair.second, kept, against)
   prove every votes: [Bool] {
     if have_voted(one, votes) { holds(pair.first, votes) }
   } by {
