@@ -37,7 +37,8 @@ fn main() {
 
   // How few data centres can block the rule? Leave out `sites` to count members.
   sites: quorum.Sites = Map.of_pairs([
-    ("ann", "oslo"), ("bo", "oslo"), ("cy", "reno"), ("di", "reno"), ("ed", "lima"), ("flo", "reno"),
+    ("ann", "oslo"), ("bo", "oslo"), ("ed", "lima"),
+    ("cy", "reno"), ("di", "reno"), ("flo", "reno"),
   ])
 
   match rule.fewest_to_block(sites: sites) {
@@ -171,16 +172,16 @@ of range. The package never calls `panic`.
 that always said that its budget had run out, or gave a wide range, would meet them. Nor do they limit time, memory or the
 stack, or rule out a panic inside the standard library, such as for a Set that's full.
 
-**Checked at run time.** `stet add` reports 24 guards that could panic, and proves the others. That
-can take half a minute, as can your program's first `stet prove`.
+**Checked at run time.** `stet add` reports 34 guards that could panic, and proves the others. That
+can take a minute, as can your program's first `stet prove`.
 
-- 21 are recursive calls, which panic if the stack runs out. 19 of those follow a rule's nesting,
-  which is at most 1,000 deep. The other two are the searches, which go one level deeper for each
-  member that they decide. That's under 4,500 levels with the default budget, and a native program
-  has run 20,000. **A small stack can run out.** With 1 MiB, a search went 2,500 levels deep, and
-  panicked at 3,000. A browser's is smaller still, and hasn't been tried. A smaller budget helps,
+- 30 are recursive calls, which panic if the stack runs out. 26 of those follow a rule's nesting,
+  which is at most 1,000 deep. The other four are the searches, which go one level deeper for each
+  member or site that they decide. That's under 4,500 levels with the default budget, and a native
+  program has run 20,000. **A small stack can run out.** With 1 MiB, a search went 2,500 levels deep,
+  and panicked at 3,000. A browser's is smaller still, and hasn't been tried. A smaller budget helps,
   since n levels cost at least n * n / 2 steps.
-- 3 count the places in a rule, one by one, and would only overflow after 2^63 of them.
+- 4 count the places in a rule, one by one, and would only overflow after 2^63 of them.
 
 **Only tested:**
 
