@@ -169,8 +169,9 @@ It's also proved that every search ends, that no sum of weights overflows, and t
 of range. The package never calls `panic`.
 
 **Where the proofs stop.** They say that an answer is right, and not that you'll get one: a search
-that always said that its budget had run out, or gave a wide range, would meet them. Nor do they limit time, memory or the
-stack, or rule out a panic inside the standard library, such as for a Set that's full.
+that always said that its budget had run out, or gave a wide range, would meet them. Nor do they
+limit time, memory or the stack, or rule out a panic inside the standard library, such as for a Set
+that's full.
 
 **Checked at run time.** `stet add` reports 34 guards that could panic, and proves the others. That
 can take a minute, as can your program's first `stet prove`.
