@@ -1,12 +1,15 @@
 # Notes
 
 ## Open questions about the spec
-None.
+- Should taking a reply back be able to reopen a vote that has passed or failed? The ticket for it
+  makes no exception, but SPEC.md and rule 2 say that a verdict is final, and later replies could turn
+  a reopened vote the other way. So for now it's refused if the verdict wouldn't stand without that
+  reply. That includes a slow member's no, if the vote failed by it: its late yes needs a new tally.
 
 ## Rules that must always hold
 1. A vote has passed just when the members who said yes satisfy the rule, and has failed just when no
    replies from the others could make it pass.
-2. Once I'm told passed or failed, no later reply changes that.
+2. Once I'm told passed or failed, no later reply changes that, and nor does taking one back.
 3. A member who replies again is still counted once.
 4. I'm never told to stop waiting for a member whose reply could change the outcome. Nor am I
    told to wait for one who has replied, or for anyone after a verdict. If the answer is exact, each
@@ -26,9 +29,18 @@ None.
 14. With the same budget, and with or without sites, the fewest to block is exactly 1 if the blocking
     groups show a lone veto. The fewest to split is exactly 0 if the overlap check shows a split, and
     it or its floor is at least 1 if that says "always".
+15. When a reply has been taken back, each question gets the answer that it would have had if that
+    reply had never been recorded, at the same budget and in the same order.
+16. Taking a reply back never touches anyone else's, and a refusal changes nothing.
 
 ## Other rules
-- A changed reply is refused, and the first one stands.
+- A changed reply is refused, and the first one stands, unless that has been taken back.
+- Taking a reply back is refused for a stranger, and if the vote is decided and wouldn't be without
+  that reply. The error names the member and says which. Any other reply can be taken back, even
+  after a verdict. It makes no difference which came first, or whether I've asked for the verdict.
+- A reply is taken back from all of its member's places at once, however often it was repeated, in
+  about the time that it took to record. The member may then reply either way.
+- Taking back the reply of a member who has none does nothing, even after a verdict.
 - `who_matters` takes a budget, and may give the safe, inexact answer, as it does for a majority of
   301 members of weight 2 with a tie-breaker of weight 1.
 - A small stack, such as a browser's, needn't be supported. README.md gives that limit.
