@@ -149,8 +149,42 @@ fn Count.weight_possible(self) -> Int {
   if @verdict() == :failed { 0 } else { @weight }
 }
 
-// Counts a reply in one of its member's places.
-fn Count.record(edit self, place: Int, name: ProofOnly<Text>, reply: Reply) {
+// Counts a reply, or the lack of one, in all of its member's places.
+fn Count.record_all(edit self, places: [Int], name: ProofOnly<Text>, reply: Reply?) {
+  proved require every place: Int { places.has(place) == @has_place(place, name) }
+  claim identical(@rule, old @rule)
+  claim every place: Int, whose: Text {
+    @has_place(place, whose) == (old self).has_place(place, whose)
+  }
+
+  claim every place: Int, whose: Text, shown: Reply? {
+    if @shows(place, whose, shown) {
+      if whose == name { shown == reply } else { (old self).shows(place, whose, shown) }
+    }
+  }
+
+  for at, place in places {
+    invariant identical(@rule, old @rule)
+    invariant every other: Int, whose: Text {
+      @has_place(other, whose) == (old self).has_place(other, whose)
+    }
+
+    invariant every other: Int, whose: Text, shown: Reply? {
+      if @shows(other, whose, shown) {
+        if whose == name {
+          shown == reply or places[at..].has(other)
+        } else {
+          (old self).shows(other, whose, shown)
+        }
+      }
+    }
+
+    @record(place, name, reply)
+  }
+}
+
+// The same in one place, whatever it showed before.
+fn Count.record(edit self, place: Int, name: ProofOnly<Text>, reply: Reply?) {
   proved require @has_place(place, name)
   claim identical(@rule, old @rule) and @weight == old @weight
   claim @start == old @start and @end == old @end
@@ -170,7 +204,7 @@ fn Count.record(edit self, place: Int, name: ProofOnly<Text>, reply: Reply) {
 
   if @parts.is_empty() {
     @won = Int(reply == :yes)
-    @possible = @won
+    @possible = Int(reply != :no)
     return
   }
 

@@ -11,3 +11,18 @@ test "the order that parts are listed in doesn't change the formula" {
   backward = Tally(majority(members(["c", "b", "a"])))
   expect forward.formula_for(:yes, forward.members) == backward.formula_for(:yes, forward.members)
 }
+
+fn Count.totals(self) -> List<(Int, Int)> {
+  var totals: List<(Int, Int)> = [(@won, @possible)]
+  for part in @parts { totals.append(part.totals()) }
+  totals
+}
+
+test "counting no reply in a member's places puts the totals back" {
+  tally = Tally(all_of([majority(members(["a", "b", "x"])), member("x")]))
+  var count = copy tally.count
+  count.record_all(tally.places["x"], proof_only("x"), each(Reply.all))
+  expect count.totals() != tally.count.totals()
+  count.record_all(tally.places["x"], proof_only("x"), none)
+  expect count.totals() == tally.count.totals()
+}

@@ -89,24 +89,7 @@ pub fn Tally.record(edit self, name: Str, reply: Reply) fails ReplyError {
   }
 
   places = @places.get(name) else never
-  for at, place in places {
-    invariant identical(@count.rule, @rule)
-    invariant every other: Int, whose: Text {
-      @count.has_place(other, whose) == (old @count).has_place(other, whose)
-    }
-
-    invariant every other: Int, whose: Text, shown: Reply? {
-      if @count.shows(other, whose, shown) {
-        if whose == name {
-          shown == reply or places[at..].has(other)
-        } else {
-          (old @count).shows(other, whose, shown)
-        }
-      }
-    }
-
-    @count.record(place, proof_only(name), reply)
-  }
+  @count.record_all(places, proof_only(name), reply)
 
   proof totals_are_right(@count, as_group(@in_favor), as_group(@not_against))
   proof larger_group_satisfies(@rule, as_group(old @in_favor), as_group(@in_favor))
