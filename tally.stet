@@ -15,6 +15,17 @@ ReplyError is Shown {
   }
 }
 
+pub type TakeBackError = unknown_member(Text) | verdict_needs_reply(Text)
+
+TakeBackError is Shown {
+  fn text(self) -> Text {
+    match self {
+      :unknown_member(name) => "{name} isn't a member of the rule"
+      :verdict_needs_reply(name) => "{name}'s reply stands, since the verdict needs it and is final"
+    }
+  }
+}
+
 // The members in favor are the worst that the vote can end with, and those not against are the
 // best.
 pub type Tally {
@@ -95,6 +106,42 @@ pub fn Tally.record(edit self, name: Str, reply: Reply) fails ReplyError {
   proof larger_group_satisfies(@rule, as_group(old @in_favor), as_group(@in_favor))
   proof larger_group_satisfies(@rule, as_group(@not_against), as_group(old @not_against))
   proof larger_group_satisfies(@rule, as_group(@in_favor), as_group(@not_against))
+}
+
+// Takes a member's reply back, as if it had never been recorded, and does nothing if there's none.
+// A verdict is final, so this is refused if a vote that has passed or failed would be open again.
+pub fn Tally.take_back(edit self, name: Str) fails TakeBackError {
+  claim if succeeds {
+    @reply_of(name) is none
+  } else {
+    @reply_of(name) == (old self).reply_of(name)
+  }
+
+  claim every other: Text {
+    other == name or @reply_of(other) == (old self).reply_of(other)
+  }
+
+  claim @rule == old @rule
+
+  // A retry is safe, and no vote is decided, reopened or turned around.
+  claim if (old self).reply_of(name) is none { identical(self, old self) }
+  claim @verdict() == (old self).verdict()
+
+  places = @places.get(name) else fail :unknown_member(name)
+  reply = @reply_of(name) else return
+
+  // A member's places may only matter together, so they're all cleared before the verdict is read.
+  before = @count.verdict()
+  @count.record_all(places, proof_only(name), none)
+  if @count.verdict() != before {
+    @count.record_all(places, proof_only(name), reply)
+    fail :verdict_needs_reply(name)
+  }
+
+  match reply {
+    :yes => @in_favor.swap_remove(name)
+    :no => @not_against.add(name)
+  }
 }
 
 // Returns none for a member who hasn't replied, and for a stranger.
