@@ -62,6 +62,11 @@ pub fn names_in(group: Int) -> Set<Text> {
 // The replies so far, as two groups.
 pub data Replies { yes: Int = 0, no: Int = 0 }
 
+// The replies as they'd be if this member's had never been recorded.
+pub fn Replies.without(self, at: Int) -> Replies {
+  Replies { yes: @yes & ~(1 << at), no: @no & ~(1 << at) }
+}
+
 // Every group that could end up being the one that said yes.
 pub fn Replies.endings(self) -> List<Int> {
   var found = List<Int>()

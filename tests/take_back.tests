@@ -1,6 +1,9 @@
 import quorum {
-  Blockers, Reply, TakeBackError, Tally, all_of, any_of, majority, member, members, weighted,
+  Blockers, Reply, Sites, Steps, TakeBackError, Tally, all_of, any_of, majority, member, members,
+  weighted,
 }
+import random
+import ./model
 import ./samples { sites_of_letters }
 
 fn three() -> Tally { Tally(majority(members(["a", "b", "c"]))) }
@@ -122,4 +125,48 @@ test "a refusal's message names the member and says why" {
   expect "{TakeBackError.unknown_member("z")}" == "z isn't a member of the rule"
   expect "{TakeBackError.verdict_needs_reply("a")}"
     == "a's reply stands, since the verdict needs it and is final"
+}
+
+// Every question's answer, as text, since Sets are equal in any order.
+fn answers(tally: Tally, budget: Steps, sites: Sites?) -> List<Text> {
+  model.names.map(name => "{name}: {tally.reply_of(name)?.name else "none"}") + [
+    "{tally.verdict()}",
+    "{tally.who_matters(budget)}",
+    "{tally.blocking_groups(budget)}",
+    "{tally.fewest_to_block(budget, sites)}",
+  ]
+}
+
+test "each answer is that of a tally that never had the replies which were taken back" (seed: u64) {
+  var rng = random.new(seed), replies = model.Replies {}, standing = List<(Text, Reply)>()
+  plain = model.random_model(edit rng)
+  sites = model.random_sites(edit rng)
+  var tally = Tally(plain.rule())
+  for _ in 0..30 {
+    at = rng.below(model.names.size)
+    name = model.names[at]
+    before = tally.verdict()
+    if not plain.has_member(at) {
+      expect tally.take_back(name) fails :unknown_member(named) and named == name
+    } else if replies.without(at) == replies and rng.below(4) > 0 {
+      reply = Reply.all[rng.below(2)]
+      for _ in 0..=rng.below(2) { tally.record(name, reply) }
+      standing.push((name, reply))
+      if reply == :yes { replies.yes |= 1 << at } else { replies.no |= 1 << at }
+    } else if before != :open and plain.verdict(replies.without(at)) == :open {
+      expect tally.take_back(name) fails :verdict_needs_reply(named) and named == name
+    } else {
+      tally.take_back(name)
+      standing.retain(((whose, _)) => whose != name)
+      replies = replies.without(at)
+    }
+
+    expect tally.verdict() == plain.verdict(replies)
+    expect before == :open or tally.verdict() == before
+
+    var fresh = Tally(plain.rule())
+    for (whose, reply) in standing { fresh.record(whose, reply) }
+    budget = [0, rng.below(100), rng.below(1_000), quorum.default_budget][rng.below(4)]
+    expect answers(tally, budget, sites) == answers(fresh, budget, sites)
+  }
 }
