@@ -1,8 +1,8 @@
 #!/bin/sh
 # Checks that the budget limits the work of every search, on every pair of shapes in
-# tests/shapes.tests, and that a whole vote with a verdict after each reply takes no more. Wasted
-# work changes no answer, so the tests can't see it. This uses stet's count of the work, which is
-# the same on any machine.
+# tests/shapes.tests, and that a whole vote with a verdict after each reply takes no more, even if
+# the replies are then taken back. Wasted work changes no answer, so the tests can't see it. This
+# uses stet's count of the work, which is the same on any machine.
 set -eu
 
 budget=500000
@@ -22,6 +22,7 @@ check() {
 }
 
 check "run(each(jobs()), each(Shape.all), $budget)"
+check "take_all_back(each(Shape.all), each(quorum.Reply.all))"
 check "list_buried_vetoes(each(false, true), $budget)"
 check "compare_buried_parts(each(false, true), $budget)"
 check "ask_fewest_to_block(each(Shape.all), each(false, true), $budget)"

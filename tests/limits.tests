@@ -17,6 +17,19 @@ test "weights that add up to the largest Int don't overflow" {
   c_matters = need == 1 or need == most / 2 + 1 or need == most
   expected: Set<Text> = if c_matters { rule.members() } else { Set.of(["a", "b"]) }
   expect Tally(rule).who_matters() == :exactly(expected)
+
+  // The totals reach the largest Int, or 0, before one is taken back.
+  reply = each(quorum.Reply.all)
+  var tally = Tally(rule)
+  for name in rule.members() { tally.record(name, reply) }
+  is_needed = if reply == :yes { need > most / 2 + 1 } else { need <= most / 2 }
+  if is_needed {
+    expect tally.take_back("a") fails :verdict_needs_reply("a")
+  } else {
+    tally.take_back("a")
+  }
+
+  expect tally.verdict() == if reply == :yes { :passed } else { :failed }
 }
 
 // Alternates "either" and "both", with a new member at each level. One is repeated, to force a
@@ -43,6 +56,9 @@ test "the deepest rule fits on the stack in every call" {
   expect tally.fewest_to_block() is :exactly(2, _)
   tally.record("node998", :yes)
   expect tally.verdict() == :passed
+  tally.record("node0", :no)
+  tally.take_back("node0")
+  expect tally.reply_of("node0") is none and tally.verdict() == :passed
 }
 
 test "a hundred thousand members get a verdict, and searches stop at their budget" {
@@ -73,6 +89,21 @@ test "a hundred thousand members can be asked for the verdict after every reply"
   }
 
   expect tally.verdict() == :passed
+}
+
+test "half of a hundred thousand replies can be taken back, with the verdict after each" {
+  reply = each(quorum.Reply.all)
+  var tally = Tally(majority(nodes(0, 100_000)))
+
+  // One more of either kind would decide the vote.
+  count = if reply == :yes { 50_000 } else { 49_999 }
+  for at in 0..count { tally.record("node{at}", reply) }
+  for at in 0..count {
+    tally.take_back("node{at}")
+    expect tally.verdict() == :open
+  }
+
+  expect tally.fewest_to_block() is :exactly(50_000, _)
 }
 
 test "the default budget limits the work when a wide rule is compared with a deep one" {

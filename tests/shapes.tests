@@ -65,6 +65,17 @@ pub fn run(job: Job, shape: Shape, budget: quorum.Steps) {
   }
 }
 
+// Everyone replies, and then tries to take that back. Those whom the verdict needs are refused.
+pub fn take_all_back(shape: Shape, reply: quorum.Reply) {
+  var tally = Tally(shape.rule())
+  names = tally.rule.members()
+  for name in names { tally.record(name, reply) }
+  for name in names {
+    tally.take_back(name) catch :verdict_needs_reply(_) {}
+    if tally.verdict() == :open { panic("a verdict is final") }
+  }
+}
+
 // A site for each member of two rules. Neighbors are at different ones, so each has many places.
 fn scattered(first: Rule, second: Rule) -> Sites {
   var sites = sites_by(first, at => at % 37)
