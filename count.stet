@@ -150,7 +150,7 @@ fn Count.weight_possible(self) -> Int {
 }
 
 // Counts a reply, or the lack of one, in all of its member's places.
-fn Count.record_all(edit self, places: [Int], name: ProofOnly<Text>, reply: Reply?) {
+fn Count.record_all(edit self, places: [Int], name: Str, reply: Reply?) {
   proved require every place: Int { places.has(place) == @has_place(place, name) }
   claim identical(@rule, old @rule)
   claim every place: Int, whose: Text {
@@ -179,7 +179,7 @@ fn Count.record_all(edit self, places: [Int], name: ProofOnly<Text>, reply: Repl
       }
     }
 
-    @record(place, name, reply)
+    @record(place, proof_only(name), reply)
   }
 }
 

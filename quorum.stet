@@ -34,6 +34,7 @@ part proofs/blocking
 part proofs/fewest_to_block
 part proofs/fewest_to_split
 part proofs/mattering
+part proofs/tally
 
 // How much work a search may do. A step is a visit to one threshold or member, so it doesn't depend
 // on the machine.

@@ -21,8 +21,8 @@ fn Count.totals(self) -> List<(Int, Int)> {
 test "counting no reply in a member's places puts the totals back" {
   tally = Tally(all_of([majority(members(["a", "b", "x"])), member("x")]))
   var count = copy tally.count
-  count.record_all(tally.places["x"], proof_only("x"), each(Reply.all))
+  count.record_all(tally.places["x"], "x", each(Reply.all))
   expect count.totals() != tally.count.totals()
-  count.record_all(tally.places["x"], proof_only("x"), none)
+  count.record_all(tally.places["x"], "x", none)
   expect count.totals() == tally.count.totals()
 }

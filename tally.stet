@@ -100,7 +100,7 @@ pub fn Tally.record(edit self, name: Str, reply: Reply) fails ReplyError {
   }
 
   places = @places.get(name) else never
-  @count.record_all(places, proof_only(name), reply)
+  @count.record_all(places, name, reply)
 
   proof totals_are_right(@count, as_group(@in_favor), as_group(@not_against))
   proof larger_group_satisfies(@rule, as_group(old @in_favor), as_group(@in_favor))
@@ -108,9 +108,24 @@ pub fn Tally.record(edit self, name: Str, reply: Reply) fails ReplyError {
   proof larger_group_satisfies(@rule, as_group(@in_favor), as_group(@not_against))
 }
 
+// Whether the vote could end with a yes from just this group, if one member hadn't replied.
+pub spec fn Tally.could_end_without(self, name: Str, group: Group) -> Bool {
+  every other: Text {
+    if other != name and @reply_of(other) is some(reply) { group.has(other) == (reply == :yes) }
+  }
+}
+
+// Whether the vote is decided, and could still go the other way if this member hadn't replied.
+pub spec fn Tally.verdict_needs(self, name: Str) -> Bool {
+  @verdict() != :open and any group: Group {
+    @could_end_without(name, group) and satisfies(group, @rule) != (@verdict() == :passed)
+  }
+}
+
 // Takes a member's reply back, as if it had never been recorded, and does nothing if there's none.
 // A verdict is final, so this is refused if a vote that has passed or failed would be open again.
 pub fn Tally.take_back(edit self, name: Str) fails TakeBackError {
+  claim fails == (not appears_in(name, @rule) or (old self).verdict_needs(name))
   claim if succeeds {
     @reply_of(name) is none
   } else {
@@ -130,11 +145,18 @@ pub fn Tally.take_back(edit self, name: Str) fails TakeBackError {
   places = @places.get(name) else fail :unknown_member(name)
   reply = @reply_of(name) else return
 
+  // The worst and the best that the vote could end with, without this reply.
+  spec worst = as_group(@in_favor).filter(other => other != name)
+  spec best = as_group(@not_against).with_key(name)
+  proof verdict_without(self, name, worst, best)
+
   // A member's places may only matter together, so they're all cleared before the verdict is read.
   before = @count.verdict()
-  @count.record_all(places, proof_only(name), none)
+  @count.record_all(places, name, none)
+  proof totals_are_right(@count, worst, best)
   if @count.verdict() != before {
-    @count.record_all(places, proof_only(name), reply)
+    @count.record_all(places, name, reply)
+    proof totals_are_right(@count, as_group(@in_favor), as_group(@not_against))
     fail :verdict_needs_reply(name)
   }
 
@@ -142,6 +164,8 @@ pub fn Tally.take_back(edit self, name: Str) fails TakeBackError {
     :yes => @in_favor.swap_remove(name)
     :no => @not_against.add(name)
   }
+
+  proof totals_are_right(@count, as_group(@in_favor), as_group(@not_against))
 }
 
 // Returns none for a member who hasn't replied, and for a stranger.
