@@ -164,11 +164,6 @@ fn Count.record_all(edit self, places: [Int], name: Str, reply: Reply?) {
   }
 
   for at, place in places {
-    invariant identical(@rule, old @rule)
-    invariant every other: Int, whose: Text {
-      @has_place(other, whose) == (old self).has_place(other, whose)
-    }
-
     invariant every other: Int, whose: Text, shown: Reply? {
       if @shows(other, whose, shown) {
         if whose == name {

@@ -23,9 +23,6 @@ proof fn verdict_without(tally: Tally, name: Str, worst: Group, best: Group) {
       and satisfies(best, tally.rule)
       and not satisfies(worst, tally.rule))
 
-  larger_group_satisfies(tally.rule, worst, as_group(tally.in_favor))
-  larger_group_satisfies(tally.rule, as_group(tally.not_against), best)
-  larger_group_satisfies(tally.rule, worst, best)
   prove tally.could_end_without(name, worst) and tally.could_end_without(name, best)
   prove every group: Group {
     if tally.could_end_without(name, group) {
