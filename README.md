@@ -26,7 +26,19 @@ fn main() {
   tally.record("cy", :yes)
   Console.print(tally.verdict().name)  // open
   Console.print(tally.who_matters().members().keys().join(" "))  // di ed flo
-  tally.record("di", :yes)
+
+  // di doesn't answer in time, so it's counted as a no.
+  tally.record("di", :no)
+  Console.print(tally.who_matters().members().keys().join(" "))  // ed flo
+
+  // But it was only slow. Take the no back, and record its yes.
+  {
+    tally.take_back("di")
+    tally.record("di", :yes)
+  } catch quorum.TakeBackError.verdict_needs_reply(name) {
+    Console.print("{name} is too late: the vote has failed by its no")
+  }
+
   Console.print(tally.verdict().name)  // passed
 
   match quorum.check_overlap(rule, rule) {
@@ -65,7 +77,8 @@ demo/main.stet is a longer example.
 | `weighted(need, parts)`, `weighted_majority(parts)` | The same with weights. A part is `rule.weighing(weight)`. |
 | `rule.is_satisfied_by(group)`, `rule.members()` | Whether a Set of names is enough, and everyone in the rule. |
 | `Tally(rule)`, `tally.record(name, reply)`, `tally.reply_of(name)` | A vote, whose replies are `:yes` or `:no`. |
-| `tally.verdict()` | `:passed`, `:failed` or `:open`. It's kept up to date by `record`, so ask as often as you like. |
+| `tally.take_back(name)` | Takes a member's reply back, as if it had never been recorded, so the member may reply again either way. It does nothing if there's no reply, and takes about as long as `record`. |
+| `tally.verdict()` | `:passed`, `:failed` or `:open`. It's kept up to date by `record` and `take_back`, so ask as often as you like. |
 | `tally.who_matters(budget)` | The members whose reply could still decide the vote: `:exactly(names)`, or `:at_most(names)` if the budget ran out. `.members()` gives the names of either. |
 | `rule.blocking_groups(budget)`, `tally.blocking_groups(budget)` | The minimal groups that can make the vote fail. `:complete(groups)` has them all, smallest first. `:unfinished(groups)` has those that were found, and may lack the smallest of two or more (see Budgets). Members who can block alone come first, in the order that they first appear in the rule. |
 | `check_overlap(first, second, budget)` | `:always` if groups that satisfy the two rules must share a member, `:disjoint(one, other)` with two that don't, or `:unfinished`. |
@@ -75,6 +88,11 @@ demo/main.stet is a longer example.
 Building a rule fails with a `RuleError` if a threshold is below 1 or above its total weight, if a
 weight is negative or the total overflows an Int, or if thresholds nest more than 1,000 deep.
 `record` fails with a `ReplyError` for a stranger or a changed reply, and then changes nothing.
+
+`take_back` fails with a `TakeBackError`, and then changes nothing too. That's `:unknown_member(name)`
+for a stranger, and `:verdict_needs_reply(name)` if a vote that has passed or failed would be open
+again, since **a verdict is final**. So if the no that you record for a slow member fails the vote, its
+late yes needs a new tally. Any other reply can be taken back, even after a verdict.
 
 In a `:between`, **rely on the floor**: nothing smaller can block or split. The larger number is only
 the best example that was found.
@@ -145,6 +163,10 @@ These hold for every rule, set of replies and budget, whenever the call returns.
 - The verdict is passed just when the vote passes however the others reply, and failed just when it
   fails however they reply. No later reply changes either.
 - A repeated reply changes nothing. A reply is refused just when it's a stranger's or a changed one.
+- Taking a reply back leaves that member with none, and never changes the verdict or anyone else's
+  reply. It does nothing for a member who has no reply.
+- Taking one back is refused just for a stranger, or if the vote is decided and could go the other way
+  without that reply. A refusal leaves the rule, the verdict and every reply as they were.
 - `who_matters` never leaves out a member whose reply could decide the vote, even if the budget ran
   out. For each member in an `:exactly`, the others can reply so that its reply does decide it.
 - `who_matters` never lists a stranger or a member who has replied. It lists someone while the vote
@@ -192,7 +214,10 @@ can take a minute, as can your program's first `stet prove`.
 - that an example of the sites that can block has everyone there who hasn't replied
 - that two rules which require the same majority get `:always`, and not `:unfinished`
 - that a search's work is in proportion to its budget and the size of the rules
-- that a large vote stays quick when you ask for the verdict after every reply
+- that a large vote stays quick when you ask for the verdict after every reply, or after each one
+  that's taken back
+- that after a reply is taken back, each answer is the very one that a tally which never had it would
+  give at that budget, with the same order and examples
 - that the deepest nesting, and a search that's 3,500 levels deep, fit on the stack
 - that a counterexample has no spare members, if the budget lasts
 - the order of the members in a group, of sites, and of those who can block alone

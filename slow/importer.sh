@@ -17,6 +17,7 @@ stet prove --thorough
 
 expected='open
 di ed flo
+ed flo
 passed
 no split is possible
 1 to block: reno
