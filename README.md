@@ -160,8 +160,8 @@ These hold for every rule, set of replies and budget, whenever the call returns.
 - Each way of building a rule gives one that means what the table says, has just the members that it
   was given, and fails in just the cases that are listed below the table.
 - No vote is decided before anyone has replied.
-- The verdict is passed just when the vote passes however the others reply, and failed just when it
-  fails however they reply. No later reply changes either.
+- The verdict is passed just when the vote passes however the remaining members reply, and failed just
+  when it fails however they reply. No later reply changes either.
 - A repeated reply changes nothing. A reply is refused just when it's a stranger's or a changed one.
 - Taking a reply back leaves that member with none, and never changes the verdict or anyone else's
   reply. It does nothing for a member who has no reply.
@@ -170,22 +170,23 @@ These hold for every rule, set of replies and budget, whenever the call returns.
 - `who_matters` never leaves out a member whose reply could decide the vote, even if the budget ran
   out. For each member in an `:exactly`, the others can reply so that its reply does decide it.
 - `who_matters` never lists a stranger or a member who has replied. It lists someone while the vote
-  is open, and `:exactly` nobody after a verdict.
+  is open. After a verdict, its answer is exact and empty.
 - Every blocking group that's listed, for a rule or a tally, does block, and needs each of its
   members. No group is listed twice, or after a larger one. A `:complete` list has every such group.
-- A list that has a group of two or more also has every member who can block alone.
+- If a blocking group of two or more is listed, so is every member who can block alone.
 - If `check_overlap` says `:always`, no two disjoint groups satisfy the rules. The two groups of a
   `:disjoint` share no member and satisfy their rules.
-- Nothing smaller than an exact number or a floor can block or split, in members or in sites. In a
-  range, the floor is below the other number.
+- The fewest to block or split is never overstated: no fewer members or sites than an exact number, or
+  a range's floor, can do it. In a range, the floor is below the other number.
 - The example of the fewest to block does block, and has only members who haven't replied. The groups
-  of the fewest to split satisfy their rules, and `shared` is just what they have in common. Each
-  example has as many members or sites as its number says, and names just its members' sites.
+  of the fewest to split satisfy their rules, and `shared` is just what they have in common.
+- An example's number, which is the larger one in a range, is the count of its blocking or shared
+  members. If sites were given, it's the count of those members' sites, and it names just those.
 - The fewest to block is `:unblockable` just when the vote has passed. It's exactly 0 if the vote has
   failed, and exactly 1 if anyone can block alone.
 - The fewest to split is exactly 0 if `check_overlap` finds a split with the same budget, and it or
   its floor is at least 1 if that says `:always`.
-- Those two questions are refused just when sites are given and a member has none.
+- `fewest_to_block` and `fewest_to_split` are refused just when sites are given and a member has none.
 
 It's also proved that every search ends, that no sum of weights overflows, and that no index is out
 of range. The package never calls `panic`.
@@ -208,8 +209,10 @@ can take a minute, as can your program's first `stet prove`.
 
 **Only tested:**
 
-- that the searches finish on ordinary rules, including those under Budgets, and stop at their budget
-  on others
+- that the searches finish on ordinary rules, and stop at their budget on others. The cases under
+  Budgets are tested on samples, and the same rule with its members in another order can take more
+  steps.
+- that everyone who can block alone is listed, if the budget has a step for each threshold and place
 - that the fewest to block or split is exact in the cases under Budgets, and on small rules
 - that an example of the sites that can block has everyone there who hasn't replied
 - that two rules which require the same majority get `:always`, and not `:unfinished`
@@ -220,7 +223,7 @@ can take a minute, as can your program's first `stet prove`.
   give at that budget, with the same order and examples
 - that the deepest nesting, and a search that's 3,500 levels deep, fit on the stack
 - that a counterexample has no spare members, if the budget lasts
-- the order of the members in a group, of sites, and of those who can block alone
+- the order in which members and sites are listed, including those who can block alone
 - which error a refusal gives, and its message.
 
 The tests also compare each answer with a model that tries every group of seven members, as a check
