@@ -77,3 +77,58 @@ All of it ran in a program that had added the package.
   slower than recording them, and none took over 0.05 ms in 2 million turns among a million members.
 - A search 3,500 levels deep inside `tasks.map` and `tasks.isolated`, which fit on the stack. I didn't
   reproduce the small stack that README.md warns of, and didn't try a browser.
+
+## 2027-01-09, at 58c8764
+
+This looked where the review above didn't. I found no wrong verdict, false example or panic, and no
+new kind of bug. I did find another input for its bug 2. The code hasn't changed, so both of its bugs
+are still open.
+
+### Bugs
+**Bug 2 above also happens when two members leave a majority of about 3,000.**
+
+```stet
+check_overlap(majority(nodes(0, 3_001)), majority(nodes(0, 2_999)))
+```
+
+- Right answer: `:disjoint`. n0 to n1499 satisfy the second, and n1500 to n3000 satisfy the first.
+  README.md says that the default budget is enough to "find a split between two majorities of 3,000".
+- It gave `:unfinished`, and finds the split with the two rules swapped. The same goes for 2,999
+  against 2,997, and for 3,003 against 3,001, which is test/default_budget.stet's own sample, swapped.
+
+### For the owner to decide
+README.md or NOTES.md allows each of these, and each answer says that it's inexact.
+
+- **A rule that needs an auditor isn't seen to overlap that auditor.** Take a weighted majority of n0
+  to n23, where ni weighs 1,000,000 + (i × i × i × 7,919 mod 1,000,003). `check_overlap` of all of that
+  and an auditor, against `member("auditor")`, is `:unfinished`, and the fewest to split is 0 to 1.
+  With the auditor listed first, it's `:always`.
+- **The usual grid quorum isn't shown to be safe from 7 by 7.** For all of any whole row and any whole
+  column, against itself, the overlap is `:unfinished` and the fewest to split is 0 to 2. The right
+  answers are `:always` and 2. README.md's 10 by 10 grid could lead a user to expect more.
+- **Asking who matters after every reply, as the demo does, is slow on a large joint rule.** For all of
+  `majority(nodes(0, 2_000))` and `majority(nodes(1, 2_001))`, a vote with 1,001 such calls took
+  26 s, and 269 of the answers were `:at_most`. With a budget of 0 it took 0.2 s.
+- **A rule with just one blocking group may list none.** `any_of(nodes(0, 2_000))` gives
+  `:unfinished([])`. With 1,500 members, the list is complete.
+- **A larger budget can give a worse fewest to split.** Six small random pairs in 6,000 went from
+  an exact answer to a range, between budgets of up to 3,000. On large rules, about 2% got a larger
+  example, such as 116 to 237 at a budget of 0, and 116 to 243 at the default. Every range held.
+
+### What I tried
+All of it ran in a program that had added the package.
+
+- 6,000 random tallies in mid-vote, of up to 13 members, against trying every ending: who matters,
+  the blocking groups, and the fewest to block, with their order. The sites were named like members,
+  and a copy of each tally was changed first. At nine budgets from 0 to the largest Int, none was
+  wrong, and from the default up, all were exact.
+- 150 of those, with the overlap and the fewest to split, built as JavaScript and as Wasm. The answers
+  matched the native ones. Both builds also ran 1,000 levels of nesting and searches among 3,000
+  members, as did a native one built with `--stack 1048576`. I didn't try a browser either.
+- Over 1,000 random pairs of layered rules, of up to 30,000 places, with repeated members, sites, and
+  weights that are multiples of 2^40. No call took over 1.6 s, and no run over 500 MB. The fewest to
+  split never contradicted itself across four budgets.
+- Small rules with one map of sites for 100,000 hosts. That's quick in a plain build. Under `stet run`,
+  each call takes 3 ms to copy the map, unless it's already a `Sites?`, and the compiler warns of that.
+- 10,000 tasks that each record, take back and record again in one shared tally. It added up.
+- slow/importer.sh, which passes, and the demo, whose answers are right.
