@@ -4,6 +4,7 @@ import quorum {
   weighted, weighted_majority,
 }
 import random
+import ./any_order { expect_always, splits }
 
 // A majority of v1 to vN. Hardly any two groups weigh the same, so a search can't try them all.
 fn uneven(count: Int, factor: Int) -> Rule fails RuleError {
@@ -17,24 +18,6 @@ fn old_stake(count: Int) -> Rule fails RuleError { uneven(count, 7_919) }
 fn new_stake(count: Int) -> Rule fails RuleError { uneven(count, 104_729) }
 fn next_stake(count: Int) -> Rule fails RuleError { uneven(count, 1_299_709) }
 fn joint(count: Int) -> Rule fails RuleError { all_of([old_stake(count), new_stake(count)]) }
-
-fn expect_always(one: Rule, other: Rule) {
-  expect check_overlap(one, other) == :always
-  expect check_overlap(other, one) == :always
-}
-
-// Returns the group of the first rule, once for each order that the rules can be passed in.
-fn splits(first: Rule, second: Rule) -> List<Set<Text>> {
-  :disjoint(one, other) = check_overlap(first, second) else panic("the wrong case")
-  :disjoint(swapped_other, swapped_one) = check_overlap(second, first) else panic("the wrong case")
-  for (mine, theirs) in [(one, other), (swapped_one, swapped_other)] {
-    expect first.is_satisfied_by(mine)
-      and second.is_satisfied_by(theirs)
-      and not mine.has_any(theirs)
-  }
-
-  [one, swapped_one]
-}
 
 test "a joint rule overlaps each of its halves" {
   count = each(30, 1_000)
@@ -54,12 +37,12 @@ test "two joint rules that share a half overlap" {
 test "a majority that a rule can do without doesn't stop a split" {
   count = each(30, 1_000)
   either = any_of([member("outsider"), old_stake(count)])
-  expect splits(either, old_stake(count)).all(group => group == Set.of(["outsider"]))
+  expect splits(either, old_stake(count)).all(((group, _)) => group == Set.of(["outsider"]))
 }
 
 test "a joint rule can split from an outsider" {
   count = each(30, 1_000)
-  expect splits(member("outsider"), joint(count)).all(group => group == Set.of(["outsider"]))
+  expect splits(member("outsider"), joint(count)).all(((group, _)) => group == Set.of(["outsider"]))
 }
 
 test "a shared part that needs only half of its weight doesn't stop a split" {
@@ -77,7 +60,7 @@ test "a majority isn't required if the other parts weigh just enough without it"
   board = majority(members(["a", "b", "c"]))
   parts = [board.weighing(5), member("d").weighing(3), member("e").weighing(4)]
   expect_always(weighted(8, parts), board)
-  expect splits(weighted(7, parts), board).all(group => group == Set.of(["d", "e"]))
+  expect splits(weighted(7, parts), board).all(((group, _)) => group == Set.of(["d", "e"]))
 }
 
 // Some of v1 to v60, each once. A few of them weigh nothing.
