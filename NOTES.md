@@ -61,8 +61,8 @@
 - Members are listed in the order that they first appear in the rule. In a counterexample, that's the
   group's own rule.
 - The budget covers the search, and not the few passes over the rule that come before and after it.
-  The passes for lone vetoes and shared majorities are among those, but they're skipped, and the
-  answer is unfinished, if the budget is too small for one.
+  The passes for lone vetoes, shared majorities and thresholds of equal weights are among those, but
+  they're skipped, and the answer is unfinished, if the budget is too small for one.
 - The fewest to block or split is only a range if the budget ran out. The first estimate takes a few
   passes at any budget, so even a budget of 0 may give an exact answer.
 - Those two questions have a few stages, each of which may use the whole budget.

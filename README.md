@@ -111,7 +111,7 @@ million steps. Using all of those took up to half a second and 400 MB in our tri
 default is enough to:
 
 - show that a majority or two thirds of a stake overlaps with itself, among 100,000 members
-- find a split between two majorities of 3,000
+- settle any two rules that are each one threshold over up to 10,000 distinct members of equal weight
 - check a joint rule of two majorities of 100 against one of them, or the rows of a 10 by 10 grid
   against its columns
 - show that two rules of 10,000 places overlap, if both require the same majority (see below)

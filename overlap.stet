@@ -42,13 +42,18 @@ pub fn check_overlap(first: Rule, second: Rule, budget: Steps = default_budget) 
     more_votes_hold(passes_first, votes_for(:yes, one, numbered), votes_for(:no, other, numbered))
   }
 
-  // This settles rules that both require the same majority. It needs a budget that covers a pass
-  // over both, but isn't taken out of it, so the search gets as far as it would have without this.
+  // Plain kinds of rule are settled directly. That needs a budget that covers a pass over both, but
+  // isn't taken out of it, so the search gets as far as it would have without this.
   if budget - passes_first.size() < blocks_second.size() { return :unfinished }
-  if implies_by_required_gate(passes_first, blocks_second) { return :always }
-
   var work = Budget(budget)
-  found = find_counterexample(passes_first, blocks_second, edit work) catch _ { return :unfinished }
+  found = match compare_directly(passes_first, blocks_second) {
+    :implied => none
+    :refuted(voters) => some(voters)
+    :unknown => {
+      find_counterexample(passes_first, blocks_second, edit work) catch _ { return :unfinished }
+    }
+  }
+
   voters = found else return :always
 
   // The voters pass the first rule. They don't block the second, so everyone else passes that.

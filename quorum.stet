@@ -6,6 +6,7 @@ pub module
 must only panic explicitly
 
 import ./engine/budget as budgets { Budget }
+import ./engine/direct { compare_directly }
 import ./engine/fewest { are_enough, find_fewest, have_voted, is_floor, turnout }
 import ./engine/influence {
   find_influence, has_influence, ignores, keeps_others, someone_has_a_say, tips,
@@ -14,7 +15,6 @@ import ./engine/lone { is_lone, only }
 import ./engine/minimal { find_minimal_groups, is_minimal }
 import ./engine/implication { are_votes_of, find_counterexample, implies }
 import ./engine/regroup { by_site, is_by_site, mentions_site, spread }
-import ./engine/required { implies_by_required_gate }
 import ./engine/split { Pair, find_fewest_shared }
 import ./engine/formula {
   Formula, Term, all_votes_hold, gate, has_vote, holds, mentions, more_votes_hold, needs_a_vote,

@@ -278,6 +278,45 @@ pub fn Formula.holds_with(self, votes: [Bool]) -> Bool {
   }
 }
 
+// Whether these members' votes alone make the formula hold.
+pub fn Formula.holds_for(self, voters: Set<Int>) -> Bool {
+  claim every votes: [Bool] {
+    if result and every voter in voters { has_vote(votes, voter) } { holds(self, votes) }
+  }
+
+  claim every votes: [Bool] {
+    if not result and are_among(votes, voters) { not holds(self, votes) }
+  }
+
+  match self {
+    :settled(value) => value
+    :member(member) => voters.has(member)
+    :gate(Gate { need, terms, .. }) => {
+      var won = 0
+      for at, term in terms {
+        invariant 0 <= won <= weight_of(terms[..at])
+        invariant every votes: [Bool] {
+          if every voter in voters { has_vote(votes, voter) } { score(terms[..at], votes) >= won }
+        }
+
+        invariant every votes: [Bool] {
+          if are_among(votes, voters) { score(terms[..at], votes) <= won }
+        }
+
+        if term.formula.holds_for(voters) { won += term.weight }
+      }
+
+      won >= need
+    }
+  }
+}
+
+pub spec fn are_among(votes: [Bool], voters: Set<Int>) -> Bool {
+  every member: Int {
+    if has_vote(votes, member) { voters.has(member) }
+  }
+}
+
 pub fn Formula.members(self) -> Set<Int> {
   claim every member: Int { result.has(member) == mentions(self, member) }
 

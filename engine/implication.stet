@@ -91,7 +91,7 @@ fn search(
 // rule has with itself. It spares the search from trying every sum of uneven weights. False only
 // means that it can't tell. The search only pays for one pass, so a term's work mustn't grow with
 // the conclusion's width or depth.
-fn implies_by_weight(premise: Formula, conclusion: Formula) -> Bool {
+pub fn implies_by_weight(premise: Formula, conclusion: Formula) -> Bool {
   claim if result { implies(premise, conclusion) }
   claim if premise is :settled(false) or conclusion is :settled(true) { result }
 
