@@ -115,6 +115,8 @@ default is enough to:
 - check a joint rule of two majorities of 100 against one of them, or the rows of a 10 by 10 grid
   against its columns
 - show that two rules of 10,000 places overlap, if both require the same majority (see below)
+- show that two rules of up to 10,000 places that nest up to five deep overlap, if some member can
+  block each of them alone
 - list everyone who can block alone, in a rule with 100,000 places for members that nests five deep
 - list about 1,800 blocking groups of a majority of 101.
 

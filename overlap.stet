@@ -46,7 +46,7 @@ pub fn check_overlap(first: Rule, second: Rule, budget: Steps = default_budget) 
   // isn't taken out of it, so the search gets as far as it would have without this.
   if budget - passes_first.size() < blocks_second.size() { return :unfinished }
   var work = Budget(budget)
-  found = match compare_directly(passes_first, blocks_second) {
+  found = match compare_directly(passes_first, blocks_second, proof_only(numbered.size)) {
     :implied => none
     :refuted(voters) => some(voters)
     :unknown => {

@@ -2,8 +2,9 @@
 // takes members in the order of their numbers, so how far it gets depends on how a rule is listed.
 
 import ./fewest { members_are_enough }
-import ./formula { Formula, Gate }
+import ./formula { Formula, Gate, is_numbered_below }
 import ./implication { implies, implies_by_weight, is_counterexample }
+import ./lone { vetoes_of }
 import ./required { implies_by_required_gate }
 import ./sharing { evened }
 import ./sparing { take_sparingly }
@@ -20,10 +21,12 @@ pub spec fn Finding.is_true_of(self, premise: Formula, conclusion: Formula) -> B
 }
 
 // This takes a few passes over each formula.
-pub fn compare_directly(premise: Formula, conclusion: Formula) -> Finding {
+pub fn compare_directly(premise: Formula, conclusion: Formula, count: ProofOnly<Size>) -> Finding {
+  proved require is_numbered_below(premise, count) and count <= Size.max_items()
   claim result.is_true_of(premise, conclusion)
 
   if implies_by_required_gate(premise, conclusion) { return :implied }
+  if conclusion.holds_for(vetoes_of(premise, count)) { return :implied }
   compare_counts(premise, conclusion)
 }
 

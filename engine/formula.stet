@@ -237,6 +237,9 @@ pub spec fn is_opposite(blocks: Formula, formula: Formula) -> Bool {
 // A formula that holds for the members who can block this one.
 pub fn Formula.opposite(self) -> Formula {
   claim is_opposite(result, self)
+  claim every member: Int {
+    if mentions(result, member) { mentions(self, member) }
+  }
 
   match self {
     :settled(value) => :settled(not value)

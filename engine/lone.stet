@@ -1,6 +1,9 @@
 // Finds the members whose vote alone makes a formula hold, in one pass.
 
-import ./formula { Formula, Gate, Term, Weight, holds, is_numbered_below }
+import ./formula {
+  Formula, Gate, Term, Weight, are_opposed, has_vote, holds, is_numbered_below, mentions,
+  more_votes_hold, needs_a_vote,
+}
 
 // The votes of `count` members, when just this one has voted.
 pub spec fn only(member: Int, count: Int) -> [Bool] {
@@ -22,6 +25,31 @@ pub fn lone_members(formula: Formula, count: ProofOnly<Size>) -> Set<Int> {
   var found = Set<Int>()
   add_lone_members(formula, count, edit found)
   found
+}
+
+// The members without whose vote the formula can't hold.
+pub fn vetoes_of(formula: Formula, count: ProofOnly<Size>) -> Set<Int> {
+  proved require is_numbered_below(formula, count) and count <= Size.max_items()
+  claim every member in result { mentions(formula, member) }
+  claim every votes: [Bool], member: Int {
+    if result.has(member) and holds(formula, votes) { has_vote(votes, member) }
+  }
+
+  blocks = formula.opposite()
+  vetoes = lone_members(blocks, count)
+  prove every member in vetoes { mentions(blocks, member) } by {
+    if not mentions(blocks, member) { needs_a_vote(blocks, only(member, count)) }
+  }
+
+  prove every votes: [Bool], member: Int {
+    if vetoes.has(member) and holds(formula, votes) { has_vote(votes, member) }
+  } by {
+    spec others = range_list(0, count).map(other => other != member)
+    prove are_opposed(formula, others, only(member, count))
+    if not has_vote(votes, member) { more_votes_hold(formula, votes, others) }
+  }
+
+  vetoes
 }
 
 // A term that's heavy enough by itself adds its members straight to `found`. So a member is only
