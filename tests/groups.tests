@@ -1,5 +1,6 @@
 // A list of groups is any one of several groups, each of which needs all of its members.
-import quorum { Rule, RuleError, all_of, any_of, fewest_to_split, member }
+import quorum { Rule, RuleError, all_of, any_of, fewest_to_split, member, weighted }
+import random
 import ./any_order { Order, expect_always, splits }
 
 // Every other row lists its members backwards.
@@ -44,5 +45,49 @@ test "a column that stops short can split from the last row" {
   _ = short[29].pop()
   for (row, column) in splits(any_whole(rows(30), edit order), any_whole(short, edit order)) {
     expect row == names(rows(30)[29]) and column == names(short[29])
+  }
+}
+
+data Lists { first: List<List<Int>>, second: List<List<Int>> }
+
+// Two lists in which each group of one has a member of each group of the other. Each has up to
+// `places` places, and a member may have several, even in one group.
+fn random_crossing(places: Int, edit rng: random.Rng) -> Lists {
+  count = 1 + rng.below([3, 30, places][rng.below(3)])
+  other_count = 1 + rng.below(places / count)
+  members = [5, places, 1_000_000][rng.below(3)]
+  first = List.filled_by(count, _ => List.filled_by(other_count, _ => rng.below(members)))
+  Lists { first, second: List.filled_by(other_count, at => first.map(group => group[at])) }
+}
+
+// The same as `any_whole`, with uneven weights. A group of one may be just its member.
+fn random_list(groups: [List<Int>], edit rng: random.Rng) -> Rule fails RuleError {
+  var parts = List<quorum.Part>()
+  for group in groups {
+    var places = group.map(number => member("n{number}").weighing(10 + rng.below(1_000)))
+    rng.shuffle(edit places)
+    whole = weighted(places.sum(place => place.weight) - rng.below(10), places)
+    part = if places.size == 1 and rng.below(2) == 0 { places[0].rule } else { whole }
+    parts.push(part.weighing(10 + rng.below(1_000)))
+  }
+
+  rng.shuffle(edit parts)
+  weighted(1 + rng.below(10), parts)
+}
+
+test "any two lists of groups are settled, and overlap just when each two groups do" (seed: u64) {
+  var rng = random.new(seed)
+  var lists = random_crossing(999, edit rng)
+  for _ in 0..rng.below(3) {
+    edit group = lists.second[rng.below(lists.second.size)]
+    group[rng.below(group.size)] = -1
+  }
+
+  first = random_list(lists.first, edit rng)
+  second = random_list(lists.second, edit rng)
+  if lists.first.all(one => lists.second.all(other => one.any(number => other.has(number)))) {
+    expect_always(first, second)
+  } else {
+    _ = splits(first, second)
   }
 }
