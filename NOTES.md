@@ -63,6 +63,8 @@
 - The budget covers the search, and not the few passes over the rule that come before and after it.
   The passes for lone vetoes, shared majorities and thresholds of equal weights are among those, but
   they're skipped, and the answer is unfinished, if the budget is too small for one.
+- Trying the groups of a list may use the whole budget, and the search for a split then gets all of it
+  again.
 - The fewest to block or split is only a range if the budget ran out. The first estimate takes a few
   passes at any budget, so even a budget of 0 may give an exact answer.
 - Those two questions have a few stages, each of which may use the whole budget.

@@ -112,13 +112,17 @@ default is enough to:
 
 - show that a majority or two thirds of a stake overlaps with itself, among 100,000 members
 - settle any two rules that are each one threshold over up to 10,000 distinct members of equal weight
-- check a joint rule of two majorities of 100 against one of them, or the rows of a 10 by 10 grid
-  against its columns
+- settle any two lists of groups of size up to 2,000 each, such as the rows of a 30 by 30 grid against
+  its columns
+- check a joint rule of two majorities of 100 against one of them
 - show that two rules of 10,000 places overlap, if both require the same majority (see below)
 - show that two rules of up to 10,000 places that nest up to five deep overlap, if some member can
   block each of them alone
 - list everyone who can block alone, in a rule with 100,000 places for members that nests five deep
 - list about 1,800 blocking groups of a majority of 101.
+
+A rule's *size* counts its thresholds and places. A *list of groups* is any one of several groups,
+each of which needs all of its members.
 
 A part is *required* if its threshold can't be met without it, and that threshold is the whole rule
 or is itself required. A whole rule counts too. If both rules require the same weighted threshold
@@ -140,8 +144,7 @@ who can block together. It may even be empty. So to learn how few members can bl
 `fewest_to_block`. To ask whether one group blocks a rule, which needs no budget, use
 `not rule.is_satisfied_by(rule.members().difference(group))`.
 
-**The fewest to block or split** is exact with the default budget in these cases, where a rule's size
-counts its thresholds and places:
+**The fewest to block or split** is exact with the default budget in these cases:
 
 - to block, without sites, at size up to 1,000 and any weights, if at most three members have several
   places, or if the rule is all of several such rules, as a joint rule is

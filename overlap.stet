@@ -43,10 +43,10 @@ pub fn check_overlap(first: Rule, second: Rule, budget: Steps = default_budget) 
   }
 
   // Plain kinds of rule are settled directly. That needs a budget that covers a pass over both, but
-  // isn't taken out of it, so the search gets as far as it would have without this.
+  // has one of its own, so the search gets as far as it would have without this.
   if budget - passes_first.size() < blocks_second.size() { return :unfinished }
   var work = Budget(budget)
-  found = match compare_directly(passes_first, blocks_second, proof_only(numbered.size)) {
+  found = match compare_directly(passes_first, blocks_second, proof_only(numbered.size), budget) {
     :implied => none
     :refuted(voters) => some(voters)
     :unknown => {

@@ -1,6 +1,7 @@
 // Settles whether one formula implies another, for the plain kinds that need no search. A search
 // takes members in the order of their numbers, so how far it gets depends on how a rule is listed.
 
+import ./budget { Budget, OutOfBudget, Steps }
 import ./fewest { members_are_enough }
 import ./formula { Formula, Gate, is_numbered_below }
 import ./implication { implies, implies_by_weight, is_counterexample }
@@ -20,14 +21,26 @@ pub spec fn Finding.is_true_of(self, premise: Formula, conclusion: Formula) -> B
   }
 }
 
-// This takes a few passes over each formula.
-pub fn compare_directly(premise: Formula, conclusion: Formula, count: ProofOnly<Size>) -> Finding {
+// This takes a few passes over each formula, and up to `steps` more for a list of groups.
+pub fn compare_directly(
+  premise: Formula,
+  conclusion: Formula,
+  count: ProofOnly<Size>,
+  steps: Steps,
+) -> Finding {
   proved require is_numbered_below(premise, count) and count <= Size.max_items()
   claim result.is_true_of(premise, conclusion)
 
   if implies_by_required_gate(premise, conclusion) { return :implied }
-  if conclusion.holds_for(vetoes_of(premise, count)) { return :implied }
-  compare_counts(premise, conclusion)
+  by_counts = compare_counts(premise, conclusion)
+  if by_counts is not :unknown { return by_counts }
+  by_vetoes = compare_vetoes(premise, conclusion, count)
+  if by_vetoes is not :unknown { return by_vetoes }
+
+  // A search would see this in its first pass, so it shouldn't have to wait for the groups.
+  if implies_by_weight(premise, conclusion) { return :implied }
+  var budget = Budget(steps)
+  compare_groups(premise, conclusion, count, edit budget) catch _ { :unknown }
 }
 
 // Settles two gates that each count members of equal weight, if nobody is listed twice in either.
@@ -49,3 +62,41 @@ fn counts_members(formula: Formula) -> Bool {
   :gate(Gate { terms, .. }) = formula else return false
   terms.all(term => term.formula is :member(_) and term.weight == terms[0].weight)
 }
+
+// Tries the members that the premise can't do without. That settles it if they're enough for the
+// conclusion, or if the premise is a group that needs nobody else.
+fn compare_vetoes(premise: Formula, conclusion: Formula, count: ProofOnly<Size>) -> Finding {
+  proved require is_numbered_below(premise, count) and count <= Size.max_items()
+  claim result.is_true_of(premise, conclusion)
+
+  needed = vetoes_of(premise, count)
+  if conclusion.holds_for(needed) { return :implied }
+  if premise.holds_for(needed) { :refuted(needed.keys()) } else { :unknown }
+}
+
+// Settles a list, any one of whose groups will do, for a pass over the conclusion with each group.
+fn compare_groups(
+  list: Formula,
+  conclusion: Formula,
+  count: ProofOnly<Size>,
+  edit budget: Budget,
+) -> Finding fails OutOfBudget {
+  proved require is_numbered_below(list, count) and count <= Size.max_items()
+  claim if succeeds { result.is_true_of(list, conclusion) }
+
+  if list is :gate(gate) and takes_any(gate) {
+    for at, term in gate.terms {
+      invariant every done in gate.terms[..at] { implies(done.formula, conclusion) }
+
+      finding = compare_groups(term.formula, conclusion, count, edit budget)
+      if finding is not :implied { return finding }
+    }
+
+    return :implied
+  }
+
+  budget.spend(conclusion.size())
+  compare_vetoes(list, conclusion, count)
+}
+
+fn takes_any(gate: Gate) -> Bool { gate.terms.all(term => term.weight >= gate.need) }

@@ -155,8 +155,15 @@ fn check_stack() {
   for _ in 1..quorum.max_nesting { nested = weighted(1, [nested.weighing(1)]) }
   rule = all_of(nodes(0, 3_500) + [nested])
   confirm(
-    "a deep search finds its split",
+    "a deep group splits",
     check_overlap(rule, member("other")) is :disjoint(one, _) and one.size == 3_501,
+  )
+
+  // That rule is one group, which needs no search. With a choice in it, it does.
+  with_choice = all_of(nodes(0, 3_500) + [nested, any_of([member("x"), member("y")])])
+  confirm(
+    "a deep search finds its split",
+    check_overlap(with_choice, member("other")) is :disjoint(found, _) and found.size == 3_502,
   )
 
   repeated = all_of(nodes(0, 3_500) + [member("node0"), nested])

@@ -28,3 +28,4 @@ check "compare_buried_parts(each(false, true), $budget)"
 check "ask_fewest_to_block(each(Shape.all), each(false, true), $budget)"
 check "ask_fewest_to_split(each(Shape.all), each(Shape.all), each(false, true), $budget)"
 check "ask_fewest_when_buried(each(false, true), $budget)"
+check "compare_long_lists($budget)"

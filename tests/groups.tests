@@ -2,6 +2,7 @@
 import quorum { Rule, RuleError, all_of, any_of, fewest_to_split, member, weighted }
 import random
 import ./any_order { Order, expect_always, splits }
+import ./samples { nodes }
 
 // Every other row lists its members backwards.
 fn rows(side: Int) -> List<List<Int>> {
@@ -90,4 +91,23 @@ test "any two lists of groups are settled, and overlap just when each two groups
   } else {
     _ = splits(first, second)
   }
+}
+
+test "the longest list is settled against the largest group" {
+  anyone = any_of(nodes(0, 1_997) + [all_of([member("last")])])
+  expect_always(anyone, any_of([all_of(nodes(0, 1_997) + [member("last")])]))
+  for (one, other) in splits(anyone, any_of([all_of(nodes(0, 1_997) + [member("other")])])) {
+    expect one == Set.of(["last"]) and other.size == 1_998
+  }
+}
+
+test "a list may have lists among its groups, and a group may have groups among its members" {
+  var order = Order(u64(each(0..4)))
+  in_halves = columns(28).map(column => {
+    all_of([any_whole([column[..14]], edit order), any_whole([column[14..]], edit order)])
+  })
+
+  either_half =
+    any_of([any_whole(rows(28)[..14], edit order), any_whole(rows(28)[14..], edit order)])
+  expect_always(either_half, all_of([any_of(in_halves)]))
 }

@@ -54,7 +54,11 @@ test "two thirds of the stake overlap after stakes shift and validators come and
 
 test "a check that runs out of budget says so" {
   expect check_overlap(member("a"), member("a"), budget: 0) == :unfinished
-  expect check_overlap(any_line(6, 6, 1), any_line(6, 1, 6), budget: 1_000) == :unfinished
+  expect check_overlap(any_line(6, 6, 1), any_line(6, 1, 6), budget: 200) == :unfinished
+
+  // This isn't a list of groups, so it takes a search.
+  two_rows = at_least(2, List.filled_by(6, row => all_of(nodes(6 * row, 6 * row + 6))))
+  expect check_overlap(two_rows, any_line(6, 1, 6), budget: 1_000) == :unfinished
 }
 
 test "both rules count against the budget" {

@@ -137,3 +137,13 @@ pub fn ask_fewest_when_buried(is_split: Bool, budget: quorum.Steps) {
 
   if is_split { _ = fewest_to_split(rule, rule, budget) } else { _ = rule.fewest_to_block(budget) }
 }
+
+// Each group of the first list has to be tried against all of the second.
+pub fn compare_long_lists(budget: quorum.Steps) {
+  pairs = any_of(List.filled_by(10_000, at => all_of([member("node{at}"), member("twin{at}")])))
+  halves =
+    any_of([all_of(nodes(0, 10_000)), all_of(List.filled_by(10_000, at => member("twin{at}")))])
+  if check_overlap(pairs, halves, budget) is :disjoint(_, _) {
+    panic("each pair is in both halves")
+  }
+}
