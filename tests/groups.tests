@@ -111,3 +111,20 @@ test "a list may have lists among its groups, and a group may have groups among 
     any_of([any_whole(rows(28)[..14], edit order), any_whole(rows(28)[14..], edit order)])
   expect_always(either_half, all_of([any_of(in_halves)]))
 }
+
+fn grid_quorum(side: Int, edit order: Order) -> Rule fails RuleError {
+  all_of(order.of([any_whole(rows(side), edit order), any_whole(columns(side), edit order)]))
+}
+
+test "a quorum of a row and a column overlaps itself" {
+  side = each(7, 10, 30)
+  var order = Order(u64(each(0..4)))
+  expect_always(grid_quorum(side, edit order), grid_quorum(side, edit order))
+}
+
+test "it takes at least one member to split a quorum of a row and a column" {
+  side = each(7, 10, 30)
+  var order = Order(u64(each(0..2)))
+  fewest = fewest_to_split(grid_quorum(side, edit order), grid_quorum(side, edit order))
+  expect fewest is :exactly(2, _) | :between(1..=2, _, _)
+}
