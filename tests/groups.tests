@@ -2,7 +2,7 @@
 import quorum { Rule, RuleError, all_of, any_of, fewest_to_split, member, weighted }
 import random
 import ./any_order { Order, expect_always, splits }
-import ./samples { nodes }
+import ./samples { any_line, nodes }
 
 // Every other row lists its members backwards.
 fn rows(side: Int) -> List<List<Int>> {
@@ -120,6 +120,8 @@ test "a quorum of a row and a column overlaps itself" {
   side = each(7, 10, 30)
   var order = Order(u64(each(0..4)))
   expect_always(grid_quorum(side, edit order), grid_quorum(side, edit order))
+  in_order = all_of([any_line(side, side, 1), any_line(side, 1, side)])
+  expect_always(in_order, in_order)
 }
 
 test "it takes at least one member to split a quorum of a row and a column" {
@@ -127,4 +129,46 @@ test "it takes at least one member to split a quorum of a row and a column" {
   var order = Order(u64(each(0..2)))
   fewest = fewest_to_split(grid_quorum(side, edit order), grid_quorum(side, edit order))
   expect fewest is :exactly(2, _) | :between(1..=2, _, _)
+}
+
+// Puts a list under thresholds that each can't be met without it, beside lists and majorities of
+// the same members. That adds at most 900 to its size.
+fn random_requiring(groups: [List<Int>], edit rng: random.Rng) -> Rule fails RuleError {
+  var rule = random_list(groups, edit rng)
+  names = rule.members().keys()
+  for _ in 0..rng.below(6) {
+    var parts = List<quorum.Part>()
+    for _ in 0..rng.below(4) {
+      picked = List.filled_by(1 + rng.below(29), _ => member(names[rng.below(names.size)]))
+      other = match rng.below(3) {
+        0 => picked[0]
+        1 => quorum.majority(picked)
+        else => any_of(picked.chunks(3).map(group => all_of(group)))
+      }
+
+      parts.push(other.weighing(rng.below(5)))
+    }
+
+    without_it = parts.sum(part => part.weight)
+    weight = 1 + rng.below(5)
+    parts.insert(rng.below(parts.size + 1), rule.weighing(weight))
+    rule = weighted(without_it + 1 + rng.below(weight), parts)
+  }
+
+  rule
+}
+
+test "any two rules overlap if they require lists whose groups all cross" (seed: u64) {
+  var rng = random.new(seed)
+  lists = random_crossing(549, edit rng)
+  expect_always(random_requiring(lists.first, edit rng), random_requiring(lists.second, edit rng))
+}
+
+test "a list isn't required if the other parts weigh just enough without it" {
+  var order = Order(u64(each(0..4)))
+  row = any_whole(rows(4), edit order).weighing(5)
+  parts = order.of([row, member("d").weighing(3), member("e").weighing(4)])
+  column = any_whole(columns(4), edit order)
+  expect_always(weighted(8, parts), column)
+  expect splits(weighted(7, parts), column).all(((group, _)) => group == Set.of(["d", "e"]))
 }
