@@ -114,6 +114,9 @@ default is enough to:
 - settle any two rules that are each one threshold over up to 10,000 distinct members of equal weight
 - settle any two lists of groups of size up to 2,000 each, such as the rows of a 30 by 30 grid against
   its columns
+- show that two rules of size up to 2,000 each overlap, if both require a list of groups, and every
+  group of the one list shares a member with every group of the other, as in a quorum of any whole
+  row and any whole column
 - check a joint rule of two majorities of 100 against one of them
 - show that two rules of 10,000 places overlap, if both require the same majority (see below)
 - show that two rules of up to 10,000 places that nest up to five deep overlap, if some member can

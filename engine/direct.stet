@@ -6,6 +6,7 @@ import ./fewest { members_are_enough }
 import ./formula { Formula, Gate, is_numbered_below }
 import ./implication { implies, implies_by_weight, is_counterexample }
 import ./lone { vetoes_of }
+import ./picking { total_weight }
 import ./required { implies_by_required_gate }
 import ./sharing { evened }
 import ./sparing { take_sparingly }
@@ -21,7 +22,7 @@ pub spec fn Finding.is_true_of(self, premise: Formula, conclusion: Formula) -> B
   }
 }
 
-// This takes a few passes over each formula, and up to `steps` more for a list of groups.
+// This takes a few passes over each formula, and up to `steps` more for lists of groups.
 pub fn compare_directly(
   premise: Formula,
   conclusion: Formula,
@@ -40,7 +41,7 @@ pub fn compare_directly(
   // A search would see this in its first pass, so it shouldn't have to wait for the groups.
   if implies_by_weight(premise, conclusion) { return :implied }
   var budget = Budget(steps)
-  compare_groups(premise, conclusion, count, edit budget) catch _ { :unknown }
+  compare_lists(premise, conclusion, count, edit budget) catch _ { :unknown }
 }
 
 // Settles two gates that each count members of equal weight, if nobody is listed twice in either.
@@ -72,6 +73,37 @@ fn compare_vetoes(premise: Formula, conclusion: Formula, count: ProofOnly<Size>)
   needed = vetoes_of(premise, count)
   if conclusion.holds_for(needed) { return :implied }
   if premise.holds_for(needed) { :refuted(needed.keys()) } else { :unknown }
+}
+
+// Tries each list of groups that the premise requires, or is. A required part that's a single group
+// is passed over, since its members are among the vetoes of the whole.
+fn compare_lists(
+  premise: Formula,
+  conclusion: Formula,
+  count: ProofOnly<Size>,
+  edit budget: Budget,
+) -> Finding fails OutOfBudget {
+  proved require is_numbered_below(premise, count) and count <= Size.max_items()
+  claim if succeeds { result.is_true_of(premise, conclusion) }
+
+  :gate(gate) = premise else return :unknown
+  if gate.terms is [only] {
+    return compare_lists(only.formula, conclusion, count, edit budget)
+  }
+
+  if takes_any(gate) {
+    return compare_groups(premise, conclusion, count, edit budget)
+  }
+
+  total = total_weight(gate.terms)
+  for term in gate.terms {
+    is_required = total - term.weight < gate.need
+    if is_required and compare_lists(term.formula, conclusion, count, edit budget) is :implied {
+      return :implied
+    }
+  }
+
+  :unknown
 }
 
 // Settles a list, any one of whose groups will do, for a pass over the conclusion with each group.
