@@ -1,4 +1,5 @@
 import quorum { Tally, all_of, any_of, majority, member, members }
+import ./any_order { Order }
 import ./model
 import ./samples { federation, nodes }
 
@@ -79,4 +80,22 @@ test "a small budget lists only minimal groups, and admits that some may be miss
       :unfinished(found) => expect found.all(group => expected.has(model.group_of(group)))
     }
   }
+}
+
+test "a large vote that's nearly over gets a complete list" {
+  var order = Order(u64(each(0, 1)))
+  var tally = Tally(majority(order.of(nodes(0, 100_000))))
+  for at in 0..99_990 {
+    tally.record("node{at}", if at < 49_995 { :yes } else { :no })
+  }
+
+  :complete(of_ten) = tally.blocking_groups() else panic("the list is unfinished")
+  last_ten = all_of(nodes(99_990, 100_000)).members()
+  expect of_ten.size == 252 and of_ten.all(group => group.size == 5 and last_ten.has_all(group))
+
+  tally.take_back("node99989")
+  :complete(of_eleven) = tally.blocking_groups() else panic("the list is unfinished")
+  last_eleven = all_of(nodes(99_989, 100_000)).members()
+  expect of_eleven.size == 462
+    and of_eleven.all(group => group.size == 6 and last_eleven.has_all(group))
 }
