@@ -1,4 +1,7 @@
-import quorum { Tally, all_of, any_of, majority, member, members }
+import quorum {
+  Part, Reply, Rule, RuleError, Tally, all_of, any_of, majority, member, members, weighted,
+}
+import random
 import ./any_order { Order }
 import ./model
 import ./samples { federation, nodes }
@@ -98,4 +101,55 @@ test "a large vote that's nearly over gets a complete list" {
   last_eleven = all_of(nodes(99_989, 100_000)).members()
   expect of_eleven.size == 462
     and of_eleven.all(group => group.size == 6 and last_eleven.has_all(group))
+}
+
+// The model's rule, with others who reply so that they change nothing. They stand beside its parts,
+// or in thresholds around them. Some have a colleague, whose reply then makes no difference.
+fn padded(plain: model.Model, edit replies: List<(Text, Reply)>, edit rng: random.Rng) -> Rule
+    fails RuleError {
+  var rule = match plain {
+    :one(_) => plain.rule()
+    :some_of(need, parts) => {
+      var wider = List<Part>(), won = 0
+      for (weight, inner) in parts {
+        wider.push(padded(inner, edit replies, edit rng).weighing(weight))
+        for _ in 0..rng.below(4) {
+          reply = Reply.all[rng.below(2)]
+          wider.push(one_who_says(reply, edit replies).weighing(3))
+          if reply == :yes { won += 3 }
+        }
+      }
+
+      weighted(need + won, wider)
+    }
+  }
+
+  for _ in 0..rng.below(3) {
+    rule = match rng.below(3) {
+      0 => all_of([one_who_says(:yes, edit replies), rule])
+      1 => any_of([rule, one_who_says(:no, edit replies)])
+      else => {
+        colleague = member("colleague{replies.size}")
+        all_of([any_of([colleague, one_who_says(:yes, edit replies)]), rule])
+      }
+    }
+  }
+
+  rule
+}
+
+fn one_who_says(reply: Reply, edit replies: List<(Text, Reply)>) -> Rule {
+  name = "other{replies.size}"
+  replies.push((name, reply))
+  member(name)
+}
+
+test "at any budget, members who have replied make no difference to the list" (seed: u64) {
+  var rng = random.new(seed), replies = List<(Text, Reply)>()
+  plain = model.random_model(edit rng)
+  var tally = Tally(padded(plain, edit replies, edit rng))
+  for (name, reply) in replies { tally.record(name, reply) }
+  for budget in 0..2_000 by 25 {
+    expect tally.blocking_groups(budget) == plain.rule().blocking_groups(budget)
+  }
 }
