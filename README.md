@@ -140,7 +140,11 @@ against itself instead: if that's `:always`, the joint rule overlaps it too.
 Members who can block alone come before all other work. A budget of one step for each threshold and
 place in the rule lists them all, and a smaller one may list no group at all.
 
-**Beyond those, an unfinished list of blocking groups may lack the smallest ones.** It's sorted by
+Beyond a few passes over the rule, members who have replied cost the search for blocking groups
+nothing, and nor do the others in a threshold that's already decided. So a majority of 100,000 with
+ten members left gets the same list as a rule of just those ten.
+
+**Apart from lone members, an unfinished list of blocking groups may lack the smallest ones.** It's sorted by
 size, but the search doesn't find groups in that order. For a rule that needs both a majority of 21
 and either of two auditors, the default budget lists 25,520 groups of 11, and not the two auditors,
 who can block together. It may even be empty. So to learn how few members can block, ask

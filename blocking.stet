@@ -64,19 +64,23 @@ pub fn Tally.blocking_groups(self, budget: Steps = default_budget) -> Blocking {
     }
   }
 
-  blocks = @formula_for(:no, @members)
+  // The search pays for each numbered member at every step, so only those who are left get numbers.
+  whole = @formula_for(:no, @members)
+  left = names_of(whole.members().keys(), @members)
+  blocks = renumbered(whole, @members, left)
+  prove says_who_blocks(blocks, self, left)
   var work = Budget(budget)
-  found = find_minimal_groups(blocks, @members.size, edit work)
-  var groups = found.lone.map(number => names_of([number], @members))
-    + found.others.map(votes => voters_of(votes, @members))
+  found = find_minimal_groups(blocks, left.size, edit work)
+  var groups = found.lone.map(number => names_of([number], left))
+    + found.others.map(votes => voters_of(votes, left))
 
-  spec votes = found.as_votes(@members.size)
+  spec votes = found.as_votes(left.size)
   prove groups.size == votes.size
-  prove every at, group in groups { is_same_group(as_group(group), votes[at], @members) }
+  prove every at, group in groups { is_same_group(as_group(group), votes[at], left) }
 
   // Each group that was found is a minimal blocker.
   prove every at, group in groups { @is_minimal_blocker(as_group(group)) } by {
-    minimal_either_way(self, blocks, as_group(group), votes[at])
+    minimal_either_way(self, blocks, left, as_group(group), votes[at])
   }
 
   // And each minimal blocker was found, if the search finished.
@@ -86,7 +90,8 @@ pub fn Tally.blocking_groups(self, budget: Steps = default_budget) -> Blocking {
     }
   } by {
     if @is_minimal_blocker(group) {
-      minimal_either_way(self, blocks, group, votes_of(group, @members))
+      blockers_are_numbered(self, blocks, left, group)
+      minimal_either_way(self, blocks, left, group, votes_of(group, left))
     }
   }
 
@@ -97,14 +102,15 @@ pub fn Tally.blocking_groups(self, budget: Steps = default_budget) -> Blocking {
     }
   } by {
     prove alone(name).keys().has(name)
-    if @members.position(name) is some(number) {
-      minimal_either_way(self, blocks, alone(name), only(number, @members.size))
+    if @is_minimal_blocker(alone(name)) { blockers_are_numbered(self, blocks, left, alone(name)) }
+    if left.position(name) is some(number) {
+      minimal_either_way(self, blocks, left, alone(name), only(number, left.size))
     }
   }
 
   // No two have the same members, before the sort or after it.
   prove every i in 0..groups.size, j in 0..i { as_group(groups[i]) != as_group(groups[j]) } by {
-    same_group_same_votes(as_group(groups[i]), votes[i], as_group(groups[j]), votes[j], @members)
+    same_group_same_votes(as_group(groups[i]), votes[i], as_group(groups[j]), votes[j], left)
   }
 
   spec unsorted = groups

@@ -78,6 +78,39 @@ fn Tally.encode(self, rule: Rule, side: Reply, numbered: Set<Text>) -> Formula {
   }
 }
 
+// The same formula, with each member's position in `to` in place of its position in `from`. It
+// also drops the gates that have only one term, as replies can leave many of those.
+fn renumbered(formula: Formula, from: Set<Text>, to: Set<Text>) -> Formula {
+  proved require every number: Int {
+    if mentions(formula, number) { 0 <= number < from.size and to.has(from.key_at(number)) }
+  }
+
+  claim is_numbered_below(result, to.size)
+  claim every group: Group {
+    holds(result, votes_for(:no, group, to)) == holds(formula, votes_for(:no, group, from))
+  }
+
+  match formula {
+    :settled(_) => formula
+    :member(number) => :member(to.position(from.key_at(number)) else never)
+    :gate(Gate { need, terms, .. }) => {
+      if terms is [term] { return renumbered(term.formula, from, to) }
+      var moved = List<Term>()
+      for at, term in terms {
+        invariant weight_of(moved) == weight_of(terms[..at])
+        invariant every done in moved { is_numbered_below(done.formula, to.size) }
+        invariant every group: Group {
+          score(moved, votes_for(:no, group, to)) == score(terms[..at], votes_for(:no, group, from))
+        }
+
+        moved.push(Term { weight: term.weight, formula: renumbered(term.formula, from, to) })
+      }
+
+      gate(need, moved)
+    }
+  }
+}
+
 // The names of some members, in the order of their numbers.
 fn names_of(numbers: [Int], numbered: Set<Text>) -> Set<Text> {
   proved require every number in numbers { 0 <= number < numbered.size }

@@ -17,8 +17,8 @@ import ./engine/implication { are_votes_of, find_counterexample, implies }
 import ./engine/regroup { by_site, is_by_site, mentions_site, spread }
 import ./engine/split { Pair, find_fewest_shared }
 import ./engine/formula {
-  Formula, Term, all_votes_hold, gate, has_vote, holds, mentions, more_votes_hold, needs_a_vote,
-  score, weight_of,
+  Formula, Gate, Term, all_votes_hold, gate, has_vote, holds, is_numbered_below, mentions,
+  more_votes_hold, needs_a_vote, score, weight_of,
 }
 
 part tally

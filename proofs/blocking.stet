@@ -33,13 +33,14 @@ proof fn same_group_same_votes(
   }
 }
 
-spec fn says_who_blocks(blocks: Formula, tally: Tally) -> Bool {
-  (every number: Int {
-    if mentions(blocks, number) { tally.is_waiting_for(number, tally.members) }
-  })
+spec fn says_who_blocks(blocks: Formula, tally: Tally, numbered: Set<Text>) -> Bool {
+  tally.members.has_all(numbered)
+    and (every number: Int {
+      if mentions(blocks, number) { tally.is_waiting_for(number, numbered) }
+    })
     and every group: Group {
       if tally.could_end_with(group) {
-        holds(blocks, votes_for(:no, group, tally.members)) == not satisfies(group, tally.rule)
+        holds(blocks, votes_for(:no, group, numbered)) == not satisfies(group, tally.rule)
       }
     }
 }
@@ -47,14 +48,14 @@ spec fn says_who_blocks(blocks: Formula, tally: Tally) -> Bool {
 proof fn blocks_either_way(
   tally: Tally,
   blocks: Formula,
+  numbered: Set<Text>,
   group: Group,
   spared: Text?,
   votes: [Bool],
 ) {
-  require says_who_blocks(blocks, tally) and votes.size == tally.members.size
+  require says_who_blocks(blocks, tally, numbered) and votes.size == numbered.size
   require every number in 0..votes.size {
-    votes[number]
-      == (group.has(tally.members.key_at(number)) and tally.members.key_at(number) != spared)
+    votes[number] == (group.has(numbered.key_at(number)) and numbered.key_at(number) != spared)
   }
 
   require every name in group.keys() { tally.reply_of(name) is none }
@@ -67,17 +68,23 @@ proof fn blocks_either_way(
       }
     } by {
       if every name in group.keys() { name == spared or not ending.has(name) } {
-        more_votes_hold(blocks, votes, votes_for(:no, ending, tally.members))
+        more_votes_hold(blocks, votes, votes_for(:no, ending, numbered))
       }
     }
   } else {
     spec ending = as_group(tally.not_against).filter(name => name == spared or not group.has(name))
-    more_votes_hold(blocks, votes_for(:no, ending, tally.members), votes)
+    more_votes_hold(blocks, votes_for(:no, ending, numbered), votes)
   }
 }
 
-proof fn minimal_either_way(tally: Tally, blocks: Formula, group: Group, votes: [Bool]) {
-  require says_who_blocks(blocks, tally) and is_same_group(group, votes, tally.members)
+proof fn minimal_either_way(
+  tally: Tally,
+  blocks: Formula,
+  numbered: Set<Text>,
+  group: Group,
+  votes: [Bool],
+) {
+  require says_who_blocks(blocks, tally, numbered) and is_same_group(group, votes, numbered)
   claim tally.is_minimal_blocker(group) == is_minimal(blocks, votes)
 
   if is_minimal(blocks, votes) {
@@ -91,14 +98,27 @@ proof fn minimal_either_way(tally: Tally, blocks: Formula, group: Group, votes: 
   }
 
   if every name in group.keys() { tally.reply_of(name) is none } {
-    blocks_either_way(tally, blocks, group, none, votes)
+    blocks_either_way(tally, blocks, numbered, group, none, votes)
     prove every spared in group.keys() {
-      tally.members.position(spared) is some(number)
+      numbered.position(spared) is some(number)
         and tally.is_blocked_by(group, spared) == holds(blocks, votes.with_item_at(number, false))
     } by {
-      if tally.members.position(spared) is some(number) {
-        blocks_either_way(tally, blocks, group, spared, votes.with_item_at(number, false))
+      if numbered.position(spared) is some(number) {
+        blocks_either_way(tally, blocks, numbered, group, spared, votes.with_item_at(number, false))
       }
+    }
+  }
+}
+
+// A member whom the formula doesn't mention is spare in any group.
+proof fn blockers_are_numbered(tally: Tally, blocks: Formula, numbered: Set<Text>, group: Group) {
+  require says_who_blocks(blocks, tally, numbered) and tally.is_minimal_blocker(group)
+  claim every name in group.keys() { numbered.has(name) }
+
+  blocks_either_way(tally, blocks, numbered, group, none, votes_of(group, numbered))
+  prove every name in group.keys() { numbered.has(name) } by {
+    if not numbered.has(name) {
+      blocks_either_way(tally, blocks, numbered, group, name, votes_of(group, numbered))
     }
   }
 }

@@ -3,7 +3,7 @@
 part of quorum
 
 proof fn settled_by_verdict(tally: Tally, blocks: Formula) {
-  require says_who_blocks(blocks, tally)
+  require says_who_blocks(blocks, tally, tally.members)
   claim (blocks is :settled(false)) == (tally.verdict() == :passed)
   claim (blocks is :settled(true)) == (tally.verdict() == :failed)
 
@@ -30,7 +30,7 @@ proof fn floor_survives(
   sites: Sites?,
   floor: Int,
 ) {
-  require says_who_blocks(blocks, tally) and numbering.are_of(tally.members, sites)
+  require says_who_blocks(blocks, tally, tally.members) and numbering.are_of(tally.members, sites)
   require is_by_site(sites_block, blocks, numbering.numbers) and is_floor(floor, sites_block)
   claim tally.survives_below(floor, sites)
 
@@ -43,7 +43,7 @@ proof fn floor_survives(
   } by {
     spec votes = votes_of(group, tally.members)
     spec site_votes = votes_of(lost, numbering.names)
-    blocks_either_way(tally, blocks, group, none, votes)
+    blocks_either_way(tally, blocks, tally.members, group, none, votes)
     more_votes_hold(blocks, votes, spread(site_votes, numbering.numbers))
     turnout_is_in_group(lost, numbering.names)
   }
@@ -64,7 +64,7 @@ proof fn sites_are_waited_at(
   found: [Int],
   lost: Set<Text>,
 ) {
-  require says_who_blocks(blocks, tally) and numbering.are_of(tally.members, sites)
+  require says_who_blocks(blocks, tally, tally.members) and numbering.are_of(tally.members, sites)
   require is_by_site(sites_block, blocks, numbering.numbers) and are_enough(found, sites_block)
   require are_names_of(lost, found, numbering.names)
   claim every site in lost { tally.waits_at(site, sites) }
@@ -86,7 +86,7 @@ proof fn example_blocks(
   lost: Set<Text>,
   names: Set<Text>,
 ) {
-  require says_who_blocks(blocks, tally) and numbering.are_of(tally.members, sites)
+  require says_who_blocks(blocks, tally, tally.members) and numbering.are_of(tally.members, sites)
   require is_by_site(sites_block, blocks, numbering.numbers) and are_enough(found, sites_block)
   require are_names_of(lost, found, numbering.names)
   require every name: Text {
@@ -102,7 +102,7 @@ proof fn example_blocks(
   spec site_votes = votes_of(as_group(lost), numbering.names)
   prove have_voted(found, site_votes)
   more_votes_hold(blocks, spread(site_votes, numbering.numbers), votes)
-  blocks_either_way(tally, blocks, as_group(names), none, votes)
+  blocks_either_way(tally, blocks, tally.members, as_group(names), none, votes)
 }
 
 proof fn veto_is_lone(
@@ -113,7 +113,7 @@ proof fn veto_is_lone(
   sites: Sites?,
   name: Text,
 ) {
-  require says_who_blocks(blocks, tally) and numbering.are_of(tally.members, sites)
+  require says_who_blocks(blocks, tally, tally.members) and numbering.are_of(tally.members, sites)
   require is_by_site(sites_block, blocks, numbering.numbers)
     and tally.is_minimal_blocker(alone(name))
   claim any site in 0..numbering.names.size { is_lone(sites_block, site, numbering.names.size) }
@@ -121,7 +121,7 @@ proof fn veto_is_lone(
   if tally.members.position(name) is some(member) {
     spec votes = only(member, tally.members.size)
     spec site = numbering.numbers[member]
-    minimal_either_way(tally, blocks, alone(name), votes)
+    minimal_either_way(tally, blocks, tally.members, alone(name), votes)
     more_votes_hold(blocks, votes, spread(only(site, numbering.names.size), numbering.numbers))
     prove is_lone(sites_block, site, numbering.names.size)
   }
