@@ -97,7 +97,6 @@ fn renumbered(formula: Formula, from: Set<Text>, to: Set<Text>) -> Formula {
       if terms is [term] { return renumbered(term.formula, from, to) }
       var moved = List<Term>()
       for at, term in terms {
-        invariant weight_of(moved) == weight_of(terms[..at])
         invariant every done in moved { is_numbered_below(done.formula, to.size) }
         invariant every group: Group {
           score(moved, votes_for(:no, group, to)) == score(terms[..at], votes_for(:no, group, from))

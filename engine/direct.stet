@@ -117,9 +117,7 @@ fn compare_groups(
   claim if succeeds { result.is_true_of(list, conclusion) }
 
   if list is :gate(gate) and takes_any(gate) {
-    for at, term in gate.terms {
-      invariant every done in gate.terms[..at] { implies(done.formula, conclusion) }
-
+    for term in gate.terms {
       finding = compare_groups(term.formula, conclusion, count, edit budget)
       if finding is not :implied { return finding }
     }

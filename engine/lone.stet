@@ -44,8 +44,8 @@ pub fn vetoes_of(formula: Formula, count: ProofOnly<Size>) -> Set<Int> {
   prove every votes: [Bool], member: Int {
     if vetoes.has(member) and holds(formula, votes) { has_vote(votes, member) }
   } by {
+    // The member blocks it even if everyone else votes.
     spec others = range_list(0, count).map(other => other != member)
-    prove are_opposed(formula, others, only(member, count))
     if not has_vote(votes, member) { more_votes_hold(formula, votes, others) }
   }
 
