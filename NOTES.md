@@ -1,10 +1,7 @@
 # Notes
 
 ## Open questions about the spec
-- Should taking a reply back be able to reopen a vote that has passed or failed? The ticket for it
-  makes no exception, but SPEC.md and rule 2 say that a verdict is final, and later replies could turn
-  a reopened vote the other way. So for now it's refused if the verdict wouldn't stand without that
-  reply. That includes a slow member's no, if the vote failed by it: its late yes needs a new tally.
+None.
 
 ## Rules that must always hold
 1. A vote has passed just when the members who said yes satisfy the rule, and has failed just when no
@@ -32,6 +29,8 @@
 15. When a reply has been taken back, each question gets the answer that it would have had if that
     reply had never been recorded, at the same budget and in the same order.
 16. Taking a reply back never touches anyone else's, and a refusal changes nothing.
+17. Whatever README.md says the default budget settles, it settles in whichever order I list the
+    members, the parts or the two rules.
 
 ## Other rules
 - A changed reply is refused, and the first one stands, unless that has been taken back.
@@ -63,8 +62,8 @@
 - The budget covers the search, and not the few passes over the rule that come before and after it.
   The passes for lone vetoes, shared majorities and thresholds of equal weights are among those, but
   they're skipped, and the answer is unfinished, if the budget is too small for one.
-- Trying the groups of a list may use the whole budget, and the search for a split then gets all of it
-  again.
+- Which split I'm shown, if there are several, may depend on the order of the members, the parts and
+  the two rules.
 - The fewest to block or split is only a range if the budget ran out. The first estimate takes a few
   passes at any budget, so even a budget of 0 may give an exact answer.
 - Those two questions have a few stages, each of which may use the whole budget.

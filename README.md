@@ -108,24 +108,27 @@ The last five questions can take exponential time, so each has a budget. It coun
 threshold or a member, so an answer doesn't depend on the machine. Leave it out for the default of 10
 million steps. Using all of those took up to half a second and 400 MB in our trials, or a second and
 650 MB with nesting near the limit. Both grow with the budget, and 200 million steps took 5 GB. The
-default is enough to:
+default is enough for each of these, **in whichever order you list the members, the parts or the two
+rules**:
 
-- show that a majority or two thirds of a stake overlaps with itself, among 100,000 members
-- settle any two rules that are each one threshold over up to 10,000 distinct members of equal weight
-- settle any two lists of groups of size up to 2,000 each, such as the rows of a 30 by 30 grid against
-  its columns
-- show that two rules of size up to 2,000 each overlap, if both require a list of groups, and every
-  group of the one list shares a member with every group of the other, as in a quorum of any whole
-  row and any whole column
-- check a joint rule of two majorities of 100 against one of them
-- show that two rules of 10,000 places overlap, if both require the same majority (see below)
-- show that two rules of up to 10,000 places that nest up to five deep overlap, if some member can
+- to settle two rules that are each one threshold over up to 10,000 distinct members of equal weight,
+  as either `:always` or `:disjoint`
+- to settle two lists of groups of size up to 2,000 each, such as any row of a 30 by 30 grid against
+  any column
+- to show that two rules of size up to 2,000 each overlap, if both have a list of groups as a required
+  part, and every group of the one list shares a member with every group of the other. That covers a
+  quorum of both a row and a column.
+- to show that two rules of up to 10,000 places that nest up to five deep overlap, if some member can
   block each of them alone
-- list everyone who can block alone, in a rule with 100,000 places for members that nests five deep
-- list about 1,800 blocking groups of a majority of 101.
+- to show that two rules of 10,000 places overlap, if both require the same majority (see below), as
+  do a joint rule of two majorities of 100 and one of those
+- to show that a majority or two thirds of a stake overlaps with itself, among 100,000 members
+- to list everyone who can block alone, in a rule with 100,000 places for members that nests five deep
+- to list about 1,800 blocking groups of a majority of 101.
 
 A rule's *size* counts its thresholds and places. A *list of groups* is any one of several groups,
-each of which needs all of its members.
+each of which needs all of its members. Trying a list's groups gets the whole budget, and so does the
+search that follows if they don't settle it.
 
 A part is *required* if its threshold can't be met without it, and that threshold is the whole rule
 or is itself required. A whole rule counts too. If both rules require the same weighted threshold
@@ -133,9 +136,10 @@ over members, each listed once, and it needs more than half of its weight, the a
 in either order. That covers a joint rule against one of its halves, and two that share a half. It
 takes a budget of one step for each threshold and place in the two rules.
 
-With large, uneven weights, other rules of different shapes can be left unfinished from about 25
-members. That includes a joint rule whose halves have thresholds inside them. Check such a half
-against itself instead: if that's `:always`, the joint rule overlaps it too.
+**Other rules may be left unfinished,** and for those the order can make the difference. With large,
+uneven weights, that can happen to rules of different shapes from about 25 members. That includes a
+joint rule whose halves have thresholds inside them. Check such a half against itself instead: if
+that's `:always`, the joint rule overlaps it too.
 
 Members who can block alone come before all other work. A budget of one step for each threshold and
 place in the rule lists them all, and a smaller one may list no group at all.
@@ -144,14 +148,14 @@ Beyond a few passes over the rule, members who have replied cost the search for 
 nothing, and nor do the others in a threshold that's already decided. So a majority of 100,000 with
 ten members left gets the same list as a rule of just those ten.
 
-**Apart from lone members, an unfinished list of blocking groups may lack the smallest ones.** It's sorted by
+**An unfinished list of blocking groups may lack the smallest ones of two or more.** It's sorted by
 size, but the search doesn't find groups in that order. For a rule that needs both a majority of 21
-and either of two auditors, the default budget lists 25,520 groups of 11, and not the two auditors,
-who can block together. It may even be empty. So to learn how few members can block, ask
+and then either of two auditors, the default budget lists 25,520 groups of 11, and not the two
+auditors, who can block together. It may even be empty. So to learn how few members can block, ask
 `fewest_to_block`. To ask whether one group blocks a rule, which needs no budget, use
 `not rule.is_satisfied_by(rule.members().difference(group))`.
 
-**The fewest to block or split** is exact with the default budget in these cases:
+**The fewest to block or split** is exact with the default budget in these cases, also in any order:
 
 - to block, without sites, at size up to 1,000 and any weights, if at most three members have several
   places, or if the rule is all of several such rules, as a joint rule is
@@ -208,10 +212,10 @@ that always said that its budget had run out, or gave a wide range, would meet t
 limit time, memory or the stack, or rule out a panic inside the standard library, such as for a Set
 that's full.
 
-**Checked at run time.** `stet add` reports 34 guards that could panic, and proves the others. That
+**Checked at run time.** `stet add` reports 38 guards that could panic, and proves the others. That
 can take a minute, as can your program's first `stet prove`.
 
-- 30 are recursive calls, which panic if the stack runs out. 26 of those follow a rule's nesting,
+- 34 are recursive calls, which panic if the stack runs out. 30 of those follow a rule's nesting,
   which is at most 1,000 deep. The other four are the searches, which go one level deeper for each
   member or site that they decide. That's under 4,500 levels with the default budget, and a native
   program has run 20,000. **A small stack can run out.** With 1 MiB, a search went 2,500 levels deep,
@@ -221,9 +225,9 @@ can take a minute, as can your program's first `stet prove`.
 
 **Only tested:**
 
-- that the searches finish on ordinary rules, and stop at their budget on others. The cases under
-  Budgets are tested on samples, and the same rule with its members in another order can take more
-  steps.
+- that the searches finish on ordinary rules, and stop at their budget on others. That the cases under
+  Budgets are settled, and in any order, is tested on samples and on rules that are drawn at random.
+- that members who have replied cost the search for blocking groups nothing
 - that everyone who can block alone is listed, if the budget has a step for each threshold and place
 - that the fewest to block or split is exact in the cases under Budgets, and on small rules
 - that an example of the sites that can block has everyone there who hasn't replied
