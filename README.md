@@ -105,11 +105,11 @@ rule first. Entries for strangers are ignored.
 
 ## Budgets
 The last five questions can take exponential time, so each has a budget. It counts visits to a
-threshold or a member, so an answer doesn't depend on the machine. Leave it out for the default of 10
-million steps. Using all of those took up to half a second and 400 MB in our trials, or a second and
-650 MB with nesting near the limit. Both grow with the budget, and 200 million steps took 5 GB. The
-default is enough for each of these, **in whichever order you list the members, the parts or the two
-rules**:
+threshold or a member, so an answer doesn't depend on the machine. Leave it out for the default of
+10 million steps. Using all of those took up to half a second and 400 MB in our trials, or a second
+and 650 MB with nesting near the limit. Both grow with the budget, and 200 million steps took 5 GB.
+The default is enough for each of these, **in whichever order you list the members, the parts or the
+two rules**:
 
 - to settle two rules that are each one threshold over up to 10,000 distinct members of equal weight,
   as either `:always` or `:disjoint`
