@@ -31,37 +31,42 @@ test "counting no reply in a member's places puts the totals back" {
   expect count.totals() == tally.count.totals()
 }
 
-// The same rule, with the parts of each threshold in any order.
-fn Rule.shuffled(self, edit rng: random.Rng) -> Rule fails RuleError {
-  :threshold(need, parts) = @shape else return self
-  var mixed = parts.map(part => part.rule.shuffled(edit rng).weighing(part.weight))
-  rng.shuffle(edit mixed)
+// The order that a test lists rules in, which is as written for a seed of 0, and shuffled for any
+// other. It's here for the files in tests/, which can't see inside a rule.
+pub type Order { is_shuffled: Bool, rng: random.Rng }
+
+pub fn Order.new(seed: u64) -> Order { Order { is_shuffled: seed != 0, rng: random.new(seed) } }
+
+// The same rule, with the parts of each threshold in this order. Each call shuffles them afresh.
+pub fn Order.of(edit self, rule: Rule) -> Rule fails RuleError {
+  if not @is_shuffled { return rule }
+  :threshold(need, parts) = rule.shape else return rule
+  var mixed = parts.map(part => @of(part.rule).weighing(part.weight))
+  @rng.shuffle(edit mixed)
   weighted(need, mixed)
 }
 
 test "a large majority or stake overlaps a copy that's listed in another order" {
-  var rng = random.new(1)
+  var order = Order(1)
   rule = if each(false, true) { majority(nodes(0, 100_000)) } else { staked(2, 0, 100_000) }
-  expect_always(rule.shuffled(edit rng), rule.shuffled(edit rng))
+  expect_always(order.of(rule), order.of(rule))
 }
 
 test "a joint rule of two majorities of 100 overlaps each of them in any order" (seed: u64) {
-  var rng = random.new(seed)
+  var rng = random.new(seed), order = Order(~seed)
   from = rng.below(101)
   halves = [majority(nodes(0, 100)), majority(nodes(from, from + 100))]
-  for half in halves {
-    expect_always(all_of(halves).shuffled(edit rng), half.shuffled(edit rng))
-  }
+  for half in halves { expect_always(order.of(all_of(halves)), order.of(half)) }
 }
 
 test "the fewest to split an even rule of size 1,000 is exact in any order" (seed: u64) {
-  var rng = random.new(seed), count = 0
+  var rng = random.new(seed), order = Order(~seed), count = 0
   rule = random_rule(edit rng, 1_000, () => {
     count += 1
     count
   }, is_even: true)
 
   :exactly(fewest, _) = fewest_to_split(rule, rule, 0) else panic("the wrong case")
-  shuffled = fewest_to_split(rule.shuffled(edit rng), rule.shuffled(edit rng))
+  shuffled = fewest_to_split(order.of(rule), order.of(rule))
   expect shuffled is :exactly(again, _) and again == fewest
 }

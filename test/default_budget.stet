@@ -4,24 +4,20 @@ import quorum {
   Part, Rule, RuleError, Sites, Tally, all_of, any_of, check_overlap, fewest_to_split, majority,
   member, weighted,
 }
+import ../tests/samples { any_whole, columns, nodes, over_thirds, rows, stakes, wrapped }
 
 data Untrue { sentence: Text }
-
-fn nodes(from: Int, to: Int) -> List<Rule> {
-  List.filled_by(to - from, at => member("node{from + at}"))
-}
 
 fn confirm(sentence: Str, is_true: Bool) {
   if not is_true { fail Untrue { sentence } }
 }
 
-fn two_thirds_of_stake(count: Int) -> Rule fails RuleError {
-  parts = List.filled_by(count, at => member("node{at}").weighing(1_000_000_000 / (at + 10)))
-  weighted(parts.sum(part => part.weight) * 2 / 3 + 1, parts)
-}
+fn stake_of(number: Int) -> Int { 1_000_000_000 / (number + 10) }
+
+fn two_thirds_of_100_000() -> Rule fails RuleError { over_thirds(2, stakes(0, 100_000, stake_of)) }
 
 fn check_overlaps() {
-  for rule in [majority(nodes(0, 100_000)), two_thirds_of_stake(100_000)] {
+  for rule in [majority(nodes(0, 100_000)), two_thirds_of_100_000()] {
     confirm("100,000 members overlap", check_overlap(rule, rule) is :always)
   }
 
@@ -37,13 +33,10 @@ fn check_overlaps() {
   confirm("a joint rule overlaps its first half", check_overlap(joint, before) is :always)
   confirm("a joint rule overlaps its second half", check_overlap(joint, after) is :always)
 
-  var rows = List<Rule>(), columns = List<Rule>()
-  for line in 0..10 {
-    rows.push(all_of(nodes(10 * line, 10 * line + 10)))
-    columns.push(all_of(List.filled_by(10, row => member("node{10 * row + line}"))))
-  }
-
-  confirm("rows cross columns", check_overlap(any_of(rows), any_of(columns)) is :always)
+  confirm(
+    "rows cross columns",
+    check_overlap(any_whole(rows(10)), any_whole(columns(10))) is :always,
+  )
 }
 
 fn check_blocking() {
@@ -75,8 +68,8 @@ fn fewest_over_a_third(weights: [Int]) -> Int {
 }
 
 fn check_fewest_among_100_000() {
-  rule = two_thirds_of_stake(100_000)
-  weights = List.filled_by(100_000, at => 1_000_000_000 / (at + 10))
+  rule = two_thirds_of_100_000()
+  weights = List.filled_by(100_000, stake_of)
   confirm(
     "one threshold over 100,000 is exact",
     rule.fewest_to_block() is :exactly(count, _) and count == fewest_over_a_third(weights),
@@ -102,7 +95,7 @@ fn check_fewest_among_100_000() {
 // These have size 1,000, and are made to cost the search as much as they can.
 fn check_costliest_fewest() {
   // Blocking takes nearly everyone, so the tables are as large as they get.
-  var parts = List.filled_by(987, at => member("node{at}").weighing(1_000_000 + at))
+  var parts = stakes(0, 987, at => 1_000_000 + at)
   for name in ["x", "y", "z"] {
     parts.push(any_of([member(name), member("{name}2")]).weighing(2_000_000))
     parts.push(member(name).weighing(1))
@@ -130,11 +123,6 @@ fn check_costliest_fewest() {
   )
 }
 
-fn wrapped(take rule: Rule, levels: Int) -> Rule fails RuleError {
-  for _ in 0..levels { rule = weighted(1, [rule.weighing(1)]) }
-  rule
-}
-
 // Each rule has 100,000 places, and each of its members can block it.
 fn check_vetoes() {
   everyone = all_of(nodes(0, 100_000))
@@ -151,8 +139,7 @@ fn check_vetoes() {
 // A search recurses once for each member that it decides, and then into the rule. This rule takes
 // it nearly as deep as the default budget can, with the deepest nesting at the bottom.
 fn check_stack() {
-  var nested = member("last")
-  for _ in 1..quorum.max_nesting { nested = weighted(1, [nested.weighing(1)]) }
+  nested = wrapped(member("last"), quorum.max_nesting - 1)
   rule = all_of(nodes(0, 3_500) + [nested])
   confirm(
     "a deep group splits",

@@ -1,16 +1,5 @@
-// Helpers for asking one question in several orders.
+// Helpers that check the overlap of two rules both ways round.
 import quorum { Rule, check_overlap }
-import random
-
-// Leaves lists as they are for a seed of 0, and shuffles them for any other.
-pub type Order { is_shuffled: Bool, rng: random.Rng }
-
-pub fn Order.new(seed: u64) -> Order { Order { is_shuffled: seed != 0, rng: random.new(seed) } }
-
-pub fn Order.of<T>(edit self, take items: List<T>) -> List<T> {
-  if @is_shuffled { @rng.shuffle(edit items) }
-  items
-}
 
 pub fn expect_always(one: Rule, other: Rule, budget: quorum.Steps = quorum.default_budget) {
   expect check_overlap(one, other, budget) == :always

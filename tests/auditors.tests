@@ -1,21 +1,16 @@
 // Two rules always overlap if some member can block each of them alone.
 import quorum {
-  Part, Rule, RuleError, all_of, any_of, fewest_to_split, member, weighted, weighted_majority,
+  Order, Part, Rule, RuleError, all_of, any_of, fewest_to_split, member, weighted,
+  weighted_majority,
 }
 import random
-import ./any_order { Order, expect_always, splits }
-
-// Hardly any two groups weigh the same, so a search can't try them all.
-fn stake(edit order: Order) -> Rule fails RuleError {
-  weighted_majority(order.of(List.filled_by(24, i => {
-    member("n{i}").weighing(1_000_000 + i * i * i * 7_919 % 1_000_003)
-  })))
-}
+import ./any_order { expect_always, splits }
+import ./samples { node, uneven_majority }
 
 test "a rule that needs an auditor overlaps that auditor, who alone can split them" {
   var order = Order(u64(each(0..6)))
   auditor = member("auditor")
-  audited = all_of(order.of([stake(edit order), auditor]))
+  audited = order.of(all_of([uneven_majority(0, 24), auditor]))
   expect_always(audited, auditor)
   expect fewest_to_split(audited, auditor) is :exactly(1, _)
   expect fewest_to_split(auditor, audited) is :exactly(1, _)
@@ -24,15 +19,15 @@ test "a rule that needs an auditor overlaps that auditor, who alone can split th
 test "so does a rule that needs the auditor in each of its alternatives" {
   var order = Order(u64(each(0..6)))
   auditor = member("auditor")
-  by_stake = all_of(order.of([stake(edit order), auditor]))
-  by_admin = all_of(order.of([member("admin"), auditor]))
-  expect_always(any_of(order.of([by_stake, by_admin])), auditor)
+  by_stake = all_of([uneven_majority(0, 24), auditor])
+  by_admin = all_of([member("admin"), auditor])
+  expect_always(order.of(any_of([by_stake, by_admin])), auditor)
 }
 
 test "a rule that can do without the auditor can split from it" {
   var order = Order(u64(each(0..6)))
   auditor = member("auditor")
-  for (_, other) in splits(any_of(order.of([stake(edit order), auditor])), auditor) {
+  for (_, other) in splits(order.of(any_of([uneven_majority(0, 24), auditor])), auditor) {
     expect other == auditor.members()
   }
 }
@@ -45,7 +40,7 @@ fn random_audited(places: Int, levels: Int, edit rng: random.Rng) -> Rule fails 
   others = [0, 2, places / 2][rng.below(3)].clamp(0, places - audited)
   var parts = List<Part>()
   for _ in 0..others {
-    parts.push(member("n{rng.below(places)}").weighing(rng.below(1_000_000_000)))
+    parts.push(node(rng.below(places)).weighing(rng.below(1_000_000_000)))
   }
 
   without_auditor = parts.sum(part => part.weight)

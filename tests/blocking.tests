@@ -1,8 +1,7 @@
 import quorum {
-  Part, Reply, Rule, RuleError, Tally, all_of, any_of, majority, member, members, weighted,
+  Order, Part, Reply, Rule, RuleError, Tally, all_of, any_of, majority, member, members, weighted,
 }
 import random
-import ./any_order { Order }
 import ./model
 import ./samples { federation, nodes }
 
@@ -87,7 +86,7 @@ test "a small budget lists only minimal groups, and admits that some may be miss
 
 test "a large vote that's nearly over gets a complete list" {
   var order = Order(u64(each(0, 1)))
-  var tally = Tally(majority(order.of(nodes(0, 100_000))))
+  var tally = Tally(order.of(majority(nodes(0, 100_000))))
   for at in 0..99_990 {
     tally.record("node{at}", if at < 49_995 { :yes } else { :no })
   }

@@ -5,8 +5,8 @@ import quorum {
 import random
 import ./model
 import ./samples {
-  falling_stakes, federation, named, numbered, random_rule, sites_by, sites_by_letter,
-  sites_of_letters, stake, uneven_regions,
+  falling_stake, federation, nodes, random_rule, sites_by, sites_by_letter, sites_of_letters,
+  uneven_regions,
 }
 
 // An exact answer is a range of one number.
@@ -68,13 +68,13 @@ test "fourteen can block 14 of 20 organizations" {
     and range.floor <= 14 <= range.number
 }
 
-test "twelve can block two thirds of a stake" { _ = exact_example(stake(), 12) }
+test "twelve can block two thirds of a stake" { _ = exact_example(falling_stake(), 12) }
 
 test "a member in two regions is counted once" {
   rule = at_least(2, [
-    majority(named("e", 100) + [member("x")]),
-    majority(named("w", 100) + [member("x")]),
-    majority(named("n", 101)),
+    majority(nodes(0, 100, "e") + [member("x")]),
+    majority(nodes(0, 100, "w") + [member("x")]),
+    majority(nodes(0, 101, "n")),
   ])
 
   names = exact_example(rule, 101).members
@@ -82,15 +82,15 @@ test "a member in two regions is counted once" {
 }
 
 test "a joint rule is blocked through its weaker half" {
-  _ = exact_example(all_of([stake(), falling_stakes(2_095_356, 4)]), 9)
+  _ = exact_example(all_of([falling_stake(), falling_stake(offset: 5)]), 9)
 }
 
 test "half of 100,000 can block their majority" {
-  _ = exact_example(majority(numbered(100_000)), 50_000)
+  _ = exact_example(majority(nodes(0, 100_000)), 50_000)
 }
 
 test "two auditors are fewer than a majority of 21" {
-  rule = all_of([majority(numbered(21)), any_of(members(["auditor", "deputy"]))])
+  rule = all_of([majority(nodes(0, 21)), any_of(members(["auditor", "deputy"]))])
   expect exact_example(rule, 2).members == Set.of(["auditor", "deputy"])
 }
 
@@ -153,11 +153,11 @@ test "with sites, the number counts those" {
   organizations = federation(14, 20)
   _ = exact_example(organizations, 7, sites_by(organizations, at => at / 3))
   _ = exact_example(organizations, 2, sites_by(organizations, at => at % 3))
-  _ = exact_example(stake(), 3, sites_by(stake(), at => (at + 1) % 10))
+  _ = exact_example(falling_stake(), 3, sites_by(falling_stake(), at => (at + 1) % 10))
 }
 
 test "half of 1,000 sites can block a majority of 100,000" {
-  rule = majority(numbered(100_000))
+  rule = majority(nodes(0, 100_000))
   _ = exact_example(
     rule,
     500,

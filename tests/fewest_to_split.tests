@@ -4,7 +4,8 @@ import quorum {
 import random
 import ./model
 import ./samples {
-  federation, random_rule, sites_by, sites_by_letter, sites_of_letters, stake, uneven_regions,
+  falling_stake, federation, letters, random_rule, sites_by, sites_by_letter, sites_of_letters,
+  uneven_regions,
 }
 
 // An exact answer is a range of one number.
@@ -47,8 +48,6 @@ fn expect_exactly(number: Int, first: Rule, second: Rule, sites: Sites? = none) 
   expect range.floor == number and range.number == number
 }
 
-fn letters(text: Str) -> List<Rule> { text.char_list().map(letter => member("{letter}")) }
-
 test "one member or region can split two of three regions" {
   rule = uneven_regions()
   expect_exactly(1, rule, rule)
@@ -65,8 +64,13 @@ test "eight members or organizations can split 14 of 20, and so can a site with 
 }
 
 test "twelve members, or three of ten sites, can split two thirds of a stake" {
-  expect_exactly(12, stake(), stake())
-  expect_exactly(3, stake(), stake(), sites_by(stake(), at => (at + 1) % 10))
+  expect_exactly(12, falling_stake(), falling_stake())
+  expect_exactly(
+    3,
+    falling_stake(),
+    falling_stake(),
+    sites_by(falling_stake(), at => (at + 1) % 10),
+  )
 }
 
 test "two majorities with one member in common can be disjoint" {

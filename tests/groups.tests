@@ -1,41 +1,21 @@
 // A list of groups is any one of several groups, each of which needs all of its members.
-import quorum { Rule, RuleError, all_of, any_of, fewest_to_split, member, weighted }
+import quorum { Order, Rule, RuleError, all_of, any_of, fewest_to_split, member, weighted }
 import random
-import ./any_order { Order, expect_always, splits }
-import ./samples { any_line, nodes }
+import ./any_order { expect_always, splits }
+import ./samples { any_whole, columns, grid_quorum, node, nodes, rows, zigzag }
 
-// Every other row lists its members backwards.
-fn rows(side: Int) -> List<List<Int>> {
-  List.filled_by(side, row => {
-    List.filled_by(side, at => side * row + if row % 2 == 0 { at } else { side - 1 - at })
-  })
-}
-
-fn columns(side: Int) -> List<List<Int>> {
-  List.filled_by(side, column => List.filled_by(side, row => side * row + column))
-}
-
-fn any_whole(groups: [List<Int>], edit order: Order) -> Rule fails RuleError {
-  var parts = List<Rule>()
-  for group in groups {
-    parts.push(all_of(order.of(group.map(number => member("n{number}")))))
-  }
-
-  any_of(order.of(parts))
-}
-
-fn names(numbers: [Int]) -> Set<Text> { Set.of(numbers.map(number => "n{number}")) }
+fn names(numbers: [Int]) -> Set<Text> { Set.of(numbers.map(number => "node{number}")) }
 
 test "any row crosses any column" {
   side = each(10, 30)
   var order = Order(u64(each(0..4)))
-  expect_always(any_whole(rows(side), edit order), any_whole(columns(side), edit order))
+  expect_always(order.of(any_whole(zigzag(rows(side)))), order.of(any_whole(columns(side))))
 }
 
 test "one member can split a row from a column" {
   var order = Order(u64(each(0..2)))
-  row = any_whole(rows(10), edit order)
-  column = any_whole(columns(10), edit order)
+  row = order.of(any_whole(zigzag(rows(10))))
+  column = order.of(any_whole(columns(10)))
   for fewest in [fewest_to_split(row, column), fewest_to_split(column, row)] {
     expect fewest is :exactly(1, _) | :between(1, _, _)
   }
@@ -44,7 +24,7 @@ test "one member can split a row from a column" {
 test "a column that stops short can split from the last row" {
   var order = Order(u64(each(0..4))), short = columns(30)
   _ = short[29].pop()
-  for (row, column) in splits(any_whole(rows(30), edit order), any_whole(short, edit order)) {
+  for (row, column) in splits(order.of(any_whole(zigzag(rows(30)))), order.of(any_whole(short))) {
     expect row == names(rows(30)[29]) and column == names(short[29])
   }
 }
@@ -65,7 +45,7 @@ fn random_crossing(places: Int, edit rng: random.Rng) -> Lists {
 fn random_list(groups: [List<Int>], edit rng: random.Rng) -> Rule fails RuleError {
   var parts = List<quorum.Part>()
   for group in groups {
-    var places = group.map(number => member("n{number}").weighing(10 + rng.below(1_000)))
+    var places = group.map(number => node(number).weighing(10 + rng.below(1_000)))
     rng.shuffle(edit places)
     whole = weighted(places.sum(place => place.weight) - rng.below(10), places)
     part = if places.size == 1 and rng.below(2) == 0 { places[0].rule } else { whole }
@@ -103,31 +83,26 @@ test "the longest list is settled against the largest group" {
 
 test "a list may have lists among its groups, and a group may have groups among its members" {
   var order = Order(u64(each(0..4)))
-  in_halves = columns(28).map(column => {
-    all_of([any_whole([column[..14]], edit order), any_whole([column[14..]], edit order)])
-  })
-
-  either_half =
-    any_of([any_whole(rows(28)[..14], edit order), any_whole(rows(28)[14..], edit order)])
-  expect_always(either_half, all_of([any_of(in_halves)]))
-}
-
-fn grid_quorum(side: Int, edit order: Order) -> Rule fails RuleError {
-  all_of(order.of([any_whole(rows(side), edit order), any_whole(columns(side), edit order)]))
+  in_halves =
+    columns(28).map(column => all_of([any_whole([column[..14]]), any_whole([column[14..]])]))
+  lines = zigzag(rows(28))
+  either_half = any_of([any_whole(lines[..14]), any_whole(lines[14..])])
+  expect_always(order.of(either_half), order.of(all_of([any_of(in_halves)])))
 }
 
 test "a quorum of a row and a column overlaps itself" {
   side = each(7, 10, 30)
   var order = Order(u64(each(0..4)))
-  expect_always(grid_quorum(side, edit order), grid_quorum(side, edit order))
-  in_order = all_of([any_line(side, side, 1), any_line(side, 1, side)])
-  expect_always(in_order, in_order)
+  rule = all_of([any_whole(zigzag(rows(side))), any_whole(columns(side))])
+  expect_always(order.of(rule), order.of(rule))
+  expect_always(grid_quorum(side), grid_quorum(side))
 }
 
 test "it takes at least one member to split a quorum of a row and a column" {
   side = each(7, 10, 30)
   var order = Order(u64(each(0..2)))
-  fewest = fewest_to_split(grid_quorum(side, edit order), grid_quorum(side, edit order))
+  rule = all_of([any_whole(zigzag(rows(side))), any_whole(columns(side))])
+  fewest = fewest_to_split(order.of(rule), order.of(rule))
   expect fewest is :exactly(2, _) | :between(1..=2, _, _)
 }
 
@@ -166,9 +141,10 @@ test "any two rules overlap if they require lists whose groups all cross" (seed:
 
 test "a list isn't required if the other parts weigh just enough without it" {
   var order = Order(u64(each(0..4)))
-  row = any_whole(rows(4), edit order).weighing(5)
-  parts = order.of([row, member("d").weighing(3), member("e").weighing(4)])
-  column = any_whole(columns(4), edit order)
-  expect_always(weighted(8, parts), column)
-  expect splits(weighted(7, parts), column).all(((group, _)) => group == Set.of(["d", "e"]))
+  row = any_whole(zigzag(rows(4)))
+  parts = [row.weighing(5), member("d").weighing(3), member("e").weighing(4)]
+  column = order.of(any_whole(columns(4)))
+  expect_always(order.of(weighted(8, parts)), column)
+  expect splits(order.of(weighted(7, parts)), column)
+    .all(((group, _)) => group == Set.of(["d", "e"]))
 }

@@ -5,18 +5,11 @@ import quorum {
 }
 import random
 import ./any_order { expect_always, splits }
+import ./samples { node, uneven_majority }
 
-// A majority of v1 to vN. Hardly any two groups weigh the same, so a search can't try them all.
-fn uneven(count: Int, factor: Int) -> Rule fails RuleError {
-  weighted_majority(List.filled_by(count, at => {
-    i = at + 1
-    member("v{i}").weighing(1_000_000 + i * i * i * factor % 1_000_003)
-  }))
-}
-
-fn old_stake(count: Int) -> Rule fails RuleError { uneven(count, 7_919) }
-fn new_stake(count: Int) -> Rule fails RuleError { uneven(count, 104_729) }
-fn next_stake(count: Int) -> Rule fails RuleError { uneven(count, 1_299_709) }
+fn old_stake(count: Int) -> Rule fails RuleError { uneven_majority(1, count + 1, 7_919) }
+fn new_stake(count: Int) -> Rule fails RuleError { uneven_majority(1, count + 1, 104_729) }
+fn next_stake(count: Int) -> Rule fails RuleError { uneven_majority(1, count + 1, 1_299_709) }
 fn joint(count: Int) -> Rule fails RuleError { all_of([old_stake(count), new_stake(count)]) }
 
 test "a joint rule overlaps each of its halves" {
@@ -63,12 +56,12 @@ test "a majority isn't required if the other parts weigh just enough without it"
   expect splits(weighted(7, parts), board).all(((group, _)) => group == Set.of(["d", "e"]))
 }
 
-// Some of v1 to v60, each once. A few of them weigh nothing.
+// Some of the nodes 1 to 60, each once. A few of them weigh nothing.
 fn random_stakes(edit rng: random.Rng) -> List<Part> {
   var parts = List<Part>()
   for at in 1 + rng.below(10)..=40 + rng.below(21) {
     weight = if at < 40 and rng.below(10) == 0 { 0 } else { 1 + rng.below(1_000_000_000) }
-    parts.push(member("v{at}").weighing(weight))
+    parts.push(node(at).weighing(weight))
   }
 
   parts
@@ -83,7 +76,7 @@ fn random_requiring(need: Int, take stakes: List<Part>, edit rng: random.Rng) ->
     var parts = List<Part>()
     for _ in 0..rng.below(4) {
       other = match rng.below(3) {
-        0 => member("v{rng.below(70)}")
+        0 => node(rng.below(70))
         1 => weighted_majority(random_stakes(edit rng))
         else => weighted(1 + rng.below(need), stakes)
       }
@@ -111,8 +104,8 @@ test "any two rules that require the same majority overlap" (seed: u64) {
 }
 
 test "rules of 10,000 places overlap through any one of their required parts" {
-  var first = List.filled_by(9, at => uneven(1_000, 11 + at))
-  var second = List.filled_by(9, at => uneven(1_000, 7_001 + at))
+  var first = List.filled_by(9, at => uneven_majority(1, 1_001, 11 + at))
+  var second = List.filled_by(9, at => uneven_majority(1, 1_001, 7_001 + at))
   first.insert(each(0, 9), new_stake(1_000))
   second.insert(each(0, 4, 9), new_stake(1_000))
   expect_always(all_of(first), all_of(second))

@@ -1,6 +1,6 @@
 // Runs each call on the largest weights, the deepest nesting and a very large cluster.
 import quorum { Rule, Tally, check_overlap, fewest_to_split, majority, member, weighted }
-import ./samples { nodes }
+import ./samples { nodes, wrapped }
 
 test "weights that add up to the largest Int don't overflow" {
   most = Int.max_value()
@@ -107,8 +107,7 @@ test "half of a hundred thousand replies can be taken back, with the verdict aft
 }
 
 test "the default budget limits the work when a wide rule is compared with a deep one" {
-  var deep = member("last")
-  for _ in 0..quorum.max_nesting - 1 { deep = weighted(1, [deep.weighing(1)]) }
+  deep = wrapped(member("last"), quorum.max_nesting - 1)
   wide = quorum.all_of(nodes(0, 2_000) + [deep])
   expect check_overlap(wide, quorum.any_of([deep, member("other")])) is :disjoint(_, _)
   expect check_overlap(wide, deep) == :always

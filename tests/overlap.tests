@@ -1,7 +1,7 @@
 import quorum { Rule, all_of, at_least, check_overlap, majority, member, members }
 import random
 import ./model { Model }
-import ./samples { any_line, federation, nodes, staked }
+import ./samples { any_whole, columns, federation, nodes, rows, staked }
 
 test "majorities overlap, and halves needn't" {
   four = members(["a", "b", "c", "d"])
@@ -32,9 +32,9 @@ test "rules with no member in common are disjoint" {
 }
 
 test "a row of a grid crosses every column, but not every row" {
-  rows = any_line(6, 6, 1)
-  expect check_overlap(rows, any_line(6, 1, 6)) == :always
-  expect check_overlap(rows, rows) is :disjoint(_, _)
+  any_row = any_whole(rows(6))
+  expect check_overlap(any_row, any_whole(columns(6))) == :always
+  expect check_overlap(any_row, any_row) is :disjoint(_, _)
 }
 
 test "a federation needs more than half of its organizations" {
@@ -54,11 +54,11 @@ test "two thirds of the stake overlap after stakes shift and validators come and
 
 test "a check that runs out of budget says so" {
   expect check_overlap(member("a"), member("a"), budget: 0) == :unfinished
-  expect check_overlap(any_line(6, 6, 1), any_line(6, 1, 6), budget: 200) == :unfinished
+  expect check_overlap(any_whole(rows(6)), any_whole(columns(6)), budget: 200) == :unfinished
 
   // This isn't a list of groups, so it takes a search.
   two_rows = at_least(2, List.filled_by(6, row => all_of(nodes(6 * row, 6 * row + 6))))
-  expect check_overlap(two_rows, any_line(6, 1, 6), budget: 1_000) == :unfinished
+  expect check_overlap(two_rows, any_whole(columns(6)), budget: 1_000) == :unfinished
 }
 
 test "both rules count against the budget" {

@@ -1,6 +1,7 @@
 import quorum { Rule, all_of, any_of, at_least, majority, member, members, weighted }
 import random
 import ./model
+import ./samples { wrapped }
 
 fn accepts(rule: Rule, names: [Text]) -> Bool { rule.is_satisfied_by(Set.of(names)) }
 
@@ -59,8 +60,7 @@ test "weights run from 0 to a total of the largest Int" {
 }
 
 test "thresholds nest up to the limit, and no further" {
-  var rule = member("a")
-  for _ in 0..quorum.max_nesting { rule = weighted(1, [rule.weighing(1)]) }
+  rule = wrapped(member("a"), quorum.max_nesting)
   expect accepts(rule, ["a"])
   expect any_of([member("b"), rule]) fails :too_deep
 }

@@ -4,7 +4,7 @@ import quorum {
   Blockers, Rule, Tally, all_of, any_of, at_least, check_overlap, fewest_to_split, majority, member,
   members, weighted,
 }
-import ./samples { any_line, named, sites_of_letters }
+import ./samples { grid_quorum, majority_of, nodes, sites_of_letters, uneven_majority }
 
 fn group(names: [Text]) -> Set<Text> { Set.of(names) }
 
@@ -14,7 +14,7 @@ fn all_blocking_groups(tally: Tally) -> List<Set<Text>> {
 }
 
 test "a member who's listed twice in a majority of three decides it alone" {
-  rule = majority(members(["a", "a", "b"]))
+  rule = majority_of("aab")
   var tally = Tally(rule)
   expect tally.who_matters() == :exactly(group(["a"]))
   expect rule.blocking_groups() == :complete([group(["a"])])
@@ -25,8 +25,8 @@ test "a member who's listed twice in a majority of three decides it alone" {
 }
 
 test "a council is blocked by any permanent member, or by seven of the ten elected ones" {
-  permanent = named("p", 5)
-  elected = named("e", 10)
+  permanent = nodes(1, 6, "p")
+  elected = nodes(1, 11, "e")
   rule =
     weighted(39, permanent.map(seat => seat.weighing(7)) + elected.map(seat => seat.weighing(1)))
   var tally = Tally(rule)
@@ -45,12 +45,7 @@ test "a council is blocked by any permanent member, or by seven of the ten elect
 }
 
 test "taking back the reply that won a region brings that region back into play" {
-  var tally = Tally(at_least(2, [
-    majority(members(["a", "b", "c"])),
-    majority(members(["d", "e", "f"])),
-    majority(members(["g", "h", "i"])),
-  ]))
-
+  var tally = Tally(at_least(2, [majority_of("abc"), majority_of("def"), majority_of("ghi")]))
   tally.record("a", :yes)
   tally.record("b", :yes)
   tally.record("d", :no)
@@ -66,7 +61,7 @@ test "taking back the reply that won a region brings that region back into play"
 }
 
 test "a row and a column of a 3 by 3 grid are blocked by three, and split by two" {
-  rule = all_of([any_line(3, 3, 1), any_line(3, 1, 3)])
+  rule = grid_quorum(3)
   expect rule.blocking_groups() is :complete(groups)
     and groups.size == 48
     and groups.all(names => names.size == 3)
@@ -76,7 +71,7 @@ test "a row and a column of a 3 by 3 grid are blocked by three, and split by two
 
 test "a site may have a member's name" {
   sites = sites_of_letters([("b", "a"), ("a", "bc")])
-  var tally = Tally(majority(members(["a", "b", "c"])))
+  var tally = Tally(majority_of("abc"))
   expect tally.fewest_to_block(sites: sites)
     == :exactly(1, Blockers { members: group(["b", "c"]), sites: group(["a"]) })
 
@@ -87,12 +82,8 @@ test "a site may have a member's name" {
 }
 
 test "a rule that needs an auditor overlaps that auditor, from a budget of their size up" {
-  stake = quorum.weighted_majority(List.filled_by(24, i => {
-    member("n{i}").weighing(1_000_000 + i * i * i * 7_919 % 1_000_003)
-  }))
-
   auditor = member("auditor")
-  audited = all_of([stake, auditor])
+  audited = all_of([uneven_majority(0, 24), auditor])
   for (first, second) in [(audited, auditor), (auditor, audited)] {
     expect check_overlap(first, second, 27) == :unfinished
     expect check_overlap(first, second, 28) == :always

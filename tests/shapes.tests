@@ -3,7 +3,7 @@ import quorum {
   Rule, RuleError, Sites, Tally, all_of, any_of, check_overlap, fewest_to_split, majority, member,
   weighted,
 }
-import ./samples { any_line, federation, nodes, sites_by, staked }
+import ./samples { any_whole, columns, federation, nodes, sites_by, staked }
 
 pub type Shape = wide | wrapped | chain | ladder | pairs | overruled | stakes | federated | grid
 
@@ -25,7 +25,7 @@ pub fn Shape.rule(self) -> Rule fails RuleError {
     }
     :stakes => staked(1, 0, 1_000)
     :federated => federation(500, 1_000)
-    :grid => any_line(50, 1, 50)
+    :grid => any_whole(columns(50))
   }
 }
 

@@ -4,11 +4,7 @@ import quorum {
 }
 import random
 import ./model
-import ./samples { sites_of_letters }
-
-fn three() -> Tally { Tally(majority(members(["a", "b", "c"]))) }
-
-fn five() -> Tally { Tally(majority(members(["a", "b", "c", "d", "e"]))) }
+import ./samples { majority_of, sites_of_letters }
 
 // Exactly who matters, in order.
 fn mattering(tally: Tally) -> Text {
@@ -22,7 +18,7 @@ fn blocking(tally: Tally) -> List<Text> {
 }
 
 test "a slow member's no is taken back, and its yes then counts" {
-  var tally = three()
+  var tally = Tally(majority_of("abc"))
   tally.record("a", :no)
   expect blocking(tally) == ["b", "c"]
   tally.take_back("a")
@@ -65,7 +61,7 @@ test "a reply is taken back from each of its member's places" {
 }
 
 test "a repeated reply is taken back once, a retry does nothing, and a stranger is refused" {
-  var tally = five()
+  var tally = Tally(majority_of("abcde"))
   for name in ["a", "a", "b"] { tally.record(name, :yes) }
   tally.take_back("a")
   tally.record("c", :yes)
@@ -80,7 +76,7 @@ test "a repeated reply is taken back once, a retry does nothing, and a stranger 
 
 test "a member whose reply is taken back can help its site to block" {
   sites = sites_of_letters([("north", "abc"), ("south", "de")])
-  var tally = five()
+  var tally = Tally(majority_of("abcde"))
   tally.record("a", :yes)
   expect tally.fewest_to_block(sites: sites) is :exactly(2, _)
   tally.take_back("a")
@@ -90,7 +86,7 @@ test "a member whose reply is taken back can help its site to block" {
 
 test "a reply that the verdict needs stands" {
   reply = each(Reply.all)
-  var tally = three()
+  var tally = Tally(majority_of("abc"))
   tally.record("a", reply)
   tally.record("b", reply)
   expect tally.take_back("a") fails :verdict_needs_reply("a")
@@ -102,7 +98,7 @@ test "a reply that the verdict needs stands" {
 
 test "a reply that the verdict doesn't need is taken back, even if it came first" {
   reply = each(Reply.all)
-  var tally = three()
+  var tally = Tally(majority_of("abc"))
   tally.record("a", each(Reply.all))
   tally.record("b", reply)
   tally.record("c", reply)

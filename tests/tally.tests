@@ -1,12 +1,11 @@
 import quorum { Reply, Tally, all_of, majority, members }
 import random
 import ./model
-
-fn three() -> Tally { Tally(majority(members(["a", "b", "c"]))) }
+import ./samples { majority_of }
 
 test "a vote is decided as soon as the rest can't change it" {
   reply = each(Reply.all)
-  var tally = three()
+  var tally = Tally(majority_of("abc"))
   expect tally.verdict() == :open
   tally.record("a", reply)
   expect tally.verdict() == :open
@@ -23,13 +22,13 @@ test "a tie fails" {
 
 test "a repeated reply counts once" {
   reply = each(Reply.all)
-  var tally = three()
+  var tally = Tally(majority_of("abc"))
   for _ in 0..3 { tally.record("a", reply) }
   expect tally.verdict() == :open and tally.reply_of("a") == reply
 }
 
 test "a changed reply is refused, and the verdict stands" {
-  var tally = three()
+  var tally = Tally(majority_of("abc"))
   tally.record("a", :yes)
   tally.record("b", :yes)
   expect tally.record("a", :no) fails :changed_reply("a")
@@ -39,7 +38,7 @@ test "a changed reply is refused, and the verdict stands" {
 }
 
 test "a stranger's reply is refused" {
-  var tally = three()
+  var tally = Tally(majority_of("abc"))
   expect tally.record("z", each(Reply.all)) fails :unknown_member("z")
   expect tally.reply_of("z") is none
 }

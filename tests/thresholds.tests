@@ -1,29 +1,29 @@
 // Two rules that are each one threshold over members of equal weight are always settled.
-import quorum { Rule, RuleError, majority, weighted }
+import quorum { Order, Rule, RuleError, majority, weighted }
 import random
-import ./any_order { Order, expect_always, splits }
+import ./any_order { expect_always, splits }
 import ./samples { nodes }
 
 test "a majority can split from one with two members replaced, and not from one with just one" {
   count = each(3_000, 10_000)
   var order = Order(each(0, 1))
-  before = majority(order.of(nodes(0, count)))
-  two_replaced = majority(order.of(nodes(0, count - 2) + nodes(count, count + 2)))
+  before = order.of(majority(nodes(0, count)))
+  two_replaced = order.of(majority(nodes(0, count - 2) + nodes(count, count + 2)))
   for (one, other) in splits(before, two_replaced) {
     expect one.size == count / 2 + 1 and other.size == count / 2 + 1
   }
 
-  expect_always(before, majority(order.of(nodes(0, count - 1) + nodes(count, count + 1))))
+  expect_always(before, order.of(majority(nodes(0, count - 1) + nodes(count, count + 1))))
 }
 
 test "a majority can split from one that two members have left, and not from one that one has" {
   var order = Order(each(0, 1))
-  before = majority(order.of(nodes(0, 3_001)))
-  for (one, other) in splits(before, majority(order.of(nodes(0, 2_999)))) {
+  before = order.of(majority(nodes(0, 3_001)))
+  for (one, other) in splits(before, order.of(majority(nodes(0, 2_999)))) {
     expect one.size == 1_501 and other.size == 1_500
   }
 
-  expect_always(before, majority(order.of(nodes(0, 3_000))))
+  expect_always(before, order.of(majority(nodes(0, 3_000))))
 }
 
 // Needs this many of the members, who all weigh the same. The need may fall between two counts.
@@ -49,8 +49,8 @@ test "any two are settled by a step for each threshold and place, in any order" 
     (everyone - count + rng.below(2)).clamp(1, other_size)
   }
 
-  first = counting(count, order.of(nodes(0, size)), edit rng)
-  second = counting(other_count, order.of(nodes(size - shared, everyone)), edit rng)
+  first = order.of(counting(count, nodes(0, size), edit rng))
+  second = order.of(counting(other_count, nodes(size - shared, everyone), edit rng))
   budget = size + other_size + 2
   if count + other_count > everyone {
     expect_always(first, second, budget)
