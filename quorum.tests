@@ -1,6 +1,6 @@
 import random
 import ./tests/any_order { expect_always }
-import ./tests/samples { nodes, random_rule, staked }
+import ./tests/samples { nodes, random_even_rule, staked }
 
 test "what's left of a vote is encoded for each side" {
   var tally = Tally(at_least(3, members(["a", "b", "c", "d", "e"])))
@@ -60,12 +60,8 @@ test "a joint rule of two majorities of 100 overlaps each of them in any order" 
 }
 
 test "the fewest to split an even rule of size 1,000 is exact in any order" (seed: u64) {
-  var rng = random.new(seed), order = Order(~seed), count = 0
-  rule = random_rule(edit rng, 1_000, () => {
-    count += 1
-    count
-  }, is_even: true)
-
+  var rng = random.new(seed), order = Order(~seed)
+  rule = random_even_rule(edit rng, 1_000)
   :exactly(fewest, _) = fewest_to_split(rule, rule, 0) else panic("the wrong case")
   shuffled = fewest_to_split(order.of(rule), order.of(rule))
   expect shuffled is :exactly(again, _) and again == fewest

@@ -4,7 +4,7 @@ import quorum {
 import random
 import ./model
 import ./samples {
-  falling_stake, federation, letters, random_rule, sites_by, sites_by_letter, sites_of_letters,
+  falling_stake, federation, letters, random_even_rule, sites_by, sites_by_letter, sites_of_letters,
   uneven_regions,
 }
 
@@ -114,13 +114,7 @@ test "the first member without a site is named, taking the first rule first" {
 
 test "the model's answer is in any range, which says no less than the overlap check" (seed: u64) {
   var rng = random.new(seed)
-  first = model.random_model(edit rng)
-  second = match rng.below(3) {
-    0 => first
-    1 => first.nudged(edit rng)
-    else => model.random_model(edit rng)
-  }
-
+  (first, second) = model.random_pair(edit rng)
   sites = model.random_sites(edit rng)
   fewest = model.fewest_to_split(first, second, sites)
   for budget in [0, 30, 100, 300, 1_000, 10_000, quorum.default_budget] {
@@ -138,12 +132,8 @@ test "the model's answer is in any range, which says no less than the overlap ch
 test "a rule of size 1,000 with even weights and no repeats is split exactly, at any budget" (
   seed: u64,
 ) {
-  var rng = random.new(seed), count = 0
-  rule = random_rule(edit rng, 1_000, () => {
-    count += 1
-    count
-  }, is_even: true)
-
+  var rng = random.new(seed)
+  rule = random_even_rule(edit rng, 1_000)
   range = ask(rule, rule, 0)
   expect range.floor == range.number
 }

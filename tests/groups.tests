@@ -2,7 +2,7 @@
 import quorum { Order, Rule, RuleError, all_of, any_of, fewest_to_split, member, weighted }
 import random
 import ./any_order { expect_always, splits }
-import ./samples { any_whole, columns, grid_quorum, node, nodes, rows, zigzag }
+import ./samples { any_whole, columns, grid_quorum, node, nodes, random_requiring, rows, zigzag }
 
 fn names(numbers: [Int]) -> Set<Text> { Set.of(numbers.map(number => "node{number}")) }
 
@@ -106,37 +106,28 @@ test "it takes at least one member to split a quorum of a row and a column" {
   expect fewest is :exactly(2, _) | :between(1..=2, _, _)
 }
 
-// Puts a list under thresholds that each can't be met without it, beside lists and majorities of
-// the same members. That adds at most 900 to its size.
-fn random_requiring(groups: [List<Int>], edit rng: random.Rng) -> Rule fails RuleError {
-  var rule = random_list(groups, edit rng)
-  names = rule.members().keys()
-  for _ in 0..rng.below(6) {
-    var parts = List<quorum.Part>()
-    for _ in 0..rng.below(4) {
-      picked = List.filled_by(1 + rng.below(29), _ => member(names[rng.below(names.size)]))
-      other = match rng.below(3) {
-        0 => picked[0]
-        1 => quorum.majority(picked)
-        else => any_of(picked.chunks(3).map(group => all_of(group)))
-      }
-
-      parts.push(other.weighing(rng.below(5)))
+// Requires a list, beside lists and majorities of the same members. That adds at most 900 to its
+// size.
+fn with_required_list(groups: [List<Int>], edit rng: random.Rng) -> Rule fails RuleError {
+  list = random_list(groups, edit rng)
+  names = list.members().keys()
+  random_requiring(list, 5, edit rng, draws => {
+    picked = List.filled_by(1 + draws.below(29), _ => member(names[draws.below(names.size)]))
+    match draws.below(3) {
+      0 => picked[0]
+      1 => quorum.majority(picked)
+      else => any_of(picked.chunks(3).map(group => all_of(group)))
     }
-
-    without_it = parts.sum(part => part.weight)
-    weight = 1 + rng.below(5)
-    parts.insert(rng.below(parts.size + 1), rule.weighing(weight))
-    rule = weighted(without_it + 1 + rng.below(weight), parts)
-  }
-
-  rule
+  })
 }
 
 test "any two rules overlap if they require lists whose groups all cross" (seed: u64) {
   var rng = random.new(seed)
   lists = random_crossing(549, edit rng)
-  expect_always(random_requiring(lists.first, edit rng), random_requiring(lists.second, edit rng))
+  expect_always(
+    with_required_list(lists.first, edit rng),
+    with_required_list(lists.second, edit rng),
+  )
 }
 
 test "a list isn't required if the other parts weigh just enough without it" {

@@ -5,7 +5,7 @@ import quorum {
 }
 import random
 import ./any_order { expect_always, splits }
-import ./samples { node, uneven_majority }
+import ./samples { node, random_requiring, uneven_majority }
 
 fn old_stake(count: Int) -> Rule fails RuleError { uneven_majority(1, count + 1, 7_919) }
 fn new_stake(count: Int) -> Rule fails RuleError { uneven_majority(1, count + 1, 104_729) }
@@ -67,30 +67,15 @@ fn random_stakes(edit rng: random.Rng) -> List<Part> {
   parts
 }
 
-// Lists the stakes in any order, under up to four thresholds that each can't be met without them.
-fn random_requiring(need: Int, take stakes: List<Part>, edit rng: random.Rng) -> Rule
+// Requires a threshold over the stakes, which it lists in any order.
+fn with_required_stakes(need: Int, take stakes: List<Part>, edit rng: random.Rng) -> Rule
     fails RuleError {
   rng.shuffle(edit stakes)
-  var rule = weighted(need, stakes)
-  for _ in 0..rng.below(5) {
-    var parts = List<Part>()
-    for _ in 0..rng.below(4) {
-      other = match rng.below(3) {
-        0 => node(rng.below(70))
-        1 => weighted_majority(random_stakes(edit rng))
-        else => weighted(1 + rng.below(need), stakes)
-      }
-
-      parts.push(other.weighing(rng.below(5)))
-    }
-
-    without_it = parts.sum(part => part.weight)
-    weight = 1 + rng.below(5)
-    parts.insert(rng.below(parts.size + 1), rule.weighing(weight))
-    rule = weighted(without_it + 1 + rng.below(weight), parts)
-  }
-
-  rule
+  random_requiring(weighted(need, stakes), 4, edit rng, draws => match draws.below(3) {
+    0 => node(draws.below(70))
+    1 => weighted_majority(random_stakes(edit draws))
+    else => weighted(1 + draws.below(need), stakes)
+  })
 }
 
 test "any two rules that require the same majority overlap" (seed: u64) {
@@ -98,8 +83,8 @@ test "any two rules that require the same majority overlap" (seed: u64) {
   stakes = random_stakes(edit rng)
   total = stakes.sum(part => part.weight)
   need = total / 2 + 1 + if rng.below(2) == 0 { 0 } else { rng.below(total / 2) }
-  first = random_requiring(need, stakes, edit rng)
-  second = random_requiring(need, stakes, edit rng)
+  first = with_required_stakes(need, stakes, edit rng)
+  second = with_required_stakes(need, stakes, edit rng)
   expect_always(first, second)
 }
 

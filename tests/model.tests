@@ -132,6 +132,18 @@ pub fn Model.nudged(self, edit rng: random.Rng) -> Model {
   :some_of((need + rng.below(3) - 1).clamp(1, total), changed)
 }
 
+// Two rules that are the same, nearly the same or unrelated.
+pub fn random_pair(edit rng: random.Rng) -> (Model, Model) {
+  first = random_model(edit rng)
+  second = match rng.below(3) {
+    0 => first
+    1 => first.nudged(edit rng)
+    else => random_model(edit rng)
+  }
+
+  (first, second)
+}
+
 // The members whose reply decides some ending.
 pub fn Model.who_matters(self, replies: Replies) -> Int {
   var found = 0

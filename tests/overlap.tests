@@ -1,6 +1,6 @@
 import quorum { Rule, all_of, at_least, check_overlap, majority, member, members }
 import random
-import ./model { Model }
+import ./model
 import ./samples { any_whole, columns, federation, nodes, rows, staked }
 
 test "majorities overlap, and halves needn't" {
@@ -75,20 +75,9 @@ test "a counterexample keeps spare members if the budget runs out while it's tri
   expect spare.size > 90 and least.size == 1
 }
 
-fn random_pair(seed: u64) -> (Model, Model) {
-  var rng = random.new(seed)
-  first = model.random_model(edit rng)
-  second = match rng.below(3) {
-    0 => first
-    1 => first.nudged(edit rng)
-    else => model.random_model(edit rng)
-  }
-
-  (first, second)
-}
-
 test "the check agrees with trying every pair of groups" (seed: u64) {
-  (first, second) = random_pair(seed)
+  var rng = random.new(seed)
+  (first, second) = model.random_pair(edit rng)
   match check_overlap(first.rule(), second.rule()) {
     :always => expect not model.can_split(first, second)
     :disjoint(one, other) => {
@@ -101,7 +90,8 @@ test "the check agrees with trying every pair of groups" (seed: u64) {
 }
 
 test "a small budget never gives a wrong answer" (seed: u64) {
-  (first, second) = random_pair(seed)
+  var rng = random.new(seed)
+  (first, second) = model.random_pair(edit rng)
   can_split = model.can_split(first, second)
   for budget in 0..400 by 20 {
     match check_overlap(first.rule(), second.rule(), budget) {

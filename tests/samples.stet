@@ -114,6 +114,40 @@ pub fn random_rule(
   )
 }
 
+// A rule of this size in which each member has one place, and each threshold's parts weigh the
+// same.
+pub fn random_even_rule(edit rng: random.Rng, size: Int) -> Rule fails RuleError {
+  var count = 0
+  random_rule(edit rng, size, () => {
+    count += 1
+    count
+  }, is_even: true)
+}
+
+// Puts a rule under up to `levels` thresholds that each can't be met without it. Each of those has
+// up to three more parts, which `draw_other` gives.
+pub fn random_requiring(
+  take rule: Rule,
+  levels: Int,
+  edit rng: random.Rng,
+  draw_other: fn(edit random.Rng) -> Rule fails RuleError,
+) -> Rule fails RuleError {
+  for _ in 0..rng.below(levels + 1) {
+    var parts = List<Part>()
+    for _ in 0..rng.below(4) {
+      other = draw_other(edit rng)
+      parts.push(other.weighing(rng.below(5)))
+    }
+
+    without_it = parts.sum(part => part.weight)
+    weight = 1 + rng.below(5)
+    parts.insert(rng.below(parts.size + 1), rule.weighing(weight))
+    rule = weighted(without_it + 1 + rng.below(weight), parts)
+  }
+
+  rule
+}
+
 // Gives each member a site, from its position in the rule.
 pub fn sites_by(rule: Rule, site_at: fn(Int) -> Int) -> Sites {
   names = rule.members().keys()
