@@ -1,6 +1,6 @@
+// Tests of what's private to the package, and helpers that need to see it. Each public call's tests
+// are in tests/, in the files whose names start with its own.
 import random
-import ./tests/any_order { expect_always }
-import ./tests/samples { nodes, random_even_rule, staked }
 
 test "what's left of a vote is encoded for each side" {
   var tally = Tally(at_least(3, members(["a", "b", "c", "d", "e"])))
@@ -44,25 +44,4 @@ pub fn Order.of(edit self, rule: Rule) -> Rule fails RuleError {
   var mixed = parts.map(part => @of(part.rule).weighing(part.weight))
   @rng.shuffle(edit mixed)
   weighted(need, mixed)
-}
-
-test "a large majority or stake overlaps a copy that's listed in another order" {
-  var order = Order(1)
-  rule = if each(false, true) { majority(nodes(0, 100_000)) } else { staked(2, 0, 100_000) }
-  expect_always(order.of(rule), order.of(rule))
-}
-
-test "a joint rule of two majorities of 100 overlaps each of them in any order" (seed: u64) {
-  var rng = random.new(seed), order = Order(~seed)
-  from = rng.below(101)
-  halves = [majority(nodes(0, 100)), majority(nodes(from, from + 100))]
-  for half in halves { expect_always(order.of(all_of(halves)), order.of(half)) }
-}
-
-test "the fewest to split an even rule of size 1,000 is exact in any order" (seed: u64) {
-  var rng = random.new(seed), order = Order(~seed)
-  rule = random_even_rule(edit rng, 1_000)
-  :exactly(fewest, _) = fewest_to_split(rule, rule, 0) else panic("the wrong case")
-  shuffled = fewest_to_split(order.of(rule), order.of(rule))
-  expect shuffled is :exactly(again, _) and again == fewest
 }

@@ -4,7 +4,7 @@ import quorum {
   Part, Rule, RuleError, Sites, Tally, all_of, any_of, check_overlap, fewest_to_split, majority,
   member, weighted,
 }
-import ../tests/samples { any_whole, columns, nodes, over_thirds, rows, stakes, wrapped }
+import ../tests/helpers/samples { any_whole, columns, nodes, over_thirds, rows, stakes, wrapped }
 
 data Untrue { sentence: Text }
 

@@ -3,8 +3,8 @@ import quorum {
   members, weighted,
 }
 import random
-import ./model
-import ./samples {
+import ./helpers/model
+import ./helpers/samples {
   falling_stake, federation, nodes, random_rule, sites_by, sites_by_letter, sites_of_letters,
   uneven_regions,
 }

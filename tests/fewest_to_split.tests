@@ -1,11 +1,12 @@
 import quorum {
-  Rule, Sites, Split, Steps, at_least, check_overlap, fewest_to_split, majority, member, weighted,
+  Order, Rule, Sites, Split, Steps, all_of, at_least, check_overlap, fewest_to_split, majority,
+  member, weighted,
 }
 import random
-import ./model
-import ./samples {
-  falling_stake, federation, letters, random_even_rule, sites_by, sites_by_letter, sites_of_letters,
-  uneven_regions,
+import ./helpers/model
+import ./helpers/samples {
+  any_whole, columns, falling_stake, federation, letters, random_even_rule, rows, sites_by,
+  sites_by_letter, sites_of_letters, uneven_majority, uneven_regions, zigzag,
 }
 
 // An exact answer is a range of one number.
@@ -100,6 +101,31 @@ test "a search shows that more is shared than the weights call for, if the rest 
   expect_exactly(2, rule, rule)
 }
 
+test "an auditor alone can split itself from a rule that needs it" {
+  var order = Order(u64(each(0..6)))
+  auditor = member("auditor")
+  audited = order.of(all_of([uneven_majority(0, 24), auditor]))
+  expect fewest_to_split(audited, auditor) is :exactly(1, _)
+  expect fewest_to_split(auditor, audited) is :exactly(1, _)
+}
+
+test "one member can split a row from a column" {
+  var order = Order(u64(each(0..2)))
+  row = order.of(any_whole(zigzag(rows(10))))
+  column = order.of(any_whole(columns(10)))
+  for fewest in [fewest_to_split(row, column), fewest_to_split(column, row)] {
+    expect fewest is :exactly(1, _) | :between(1, _, _)
+  }
+}
+
+test "it takes at least one member to split a quorum of a row and a column" {
+  side = each(7, 10, 30)
+  var order = Order(u64(each(0..2)))
+  rule = all_of([any_whole(zigzag(rows(side))), any_whole(columns(side))])
+  fewest = fewest_to_split(order.of(rule), order.of(rule))
+  expect fewest is :exactly(2, _) | :between(1..=2, _, _)
+}
+
 test "the first member without a site is named, taking the first rule first" {
   budget = each(0, quorum.default_budget)
   rule = majority(letters("abc"))
@@ -136,4 +162,12 @@ test "a rule of size 1,000 with even weights and no repeats is split exactly, at
   rule = random_even_rule(edit rng, 1_000)
   range = ask(rule, rule, 0)
   expect range.floor == range.number
+}
+
+test "the fewest to split an even rule of size 1,000 is exact in any order" (seed: u64) {
+  var rng = random.new(seed), order = Order(~seed)
+  rule = random_even_rule(edit rng, 1_000)
+  :exactly(fewest, _) = fewest_to_split(rule, rule, 0) else panic("the wrong case")
+  shuffled = fewest_to_split(order.of(rule), order.of(rule))
+  expect shuffled is :exactly(again, _) and again == fewest
 }

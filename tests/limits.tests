@@ -1,6 +1,6 @@
 // Runs each call on the largest weights, the deepest nesting and a very large cluster.
 import quorum { Rule, Tally, check_overlap, fewest_to_split, majority, member, weighted }
-import ./samples { nodes, wrapped }
+import ./helpers/samples { nodes, wrapped }
 
 test "weights that add up to the largest Int don't overflow" {
   most = Int.max_value()

@@ -1,7 +1,8 @@
+// Tests the calls that build a rule, along with `is_satisfied_by` and `members`.
 import quorum { Rule, all_of, any_of, at_least, majority, member, members, weighted }
 import random
-import ./model
-import ./samples { wrapped }
+import ./helpers/model
+import ./helpers/samples { wrapped }
 
 fn accepts(rule: Rule, names: [Text]) -> Bool { rule.is_satisfied_by(Set.of(names)) }
 
@@ -72,6 +73,12 @@ test "a rule accepts the same groups as the model" (seed: u64) {
   for group in 0..=model.everyone {
     expect rule.is_satisfied_by(model.names_in(group)) == plain.accepts(group)
   }
+}
+
+test "members are listed in the order that they first appear" (seed: u64) {
+  var rng = random.new(seed)
+  plain = model.random_model(edit rng)
+  expect plain.is_in_order(plain.rule().members())
 }
 
 test "a refusal says what's wrong with the rule" {

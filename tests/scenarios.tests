@@ -1,10 +1,9 @@
 // Asks several questions of one rule. The tests of a single call are in the file that's named for
 // it.
 import quorum {
-  Blockers, Rule, Tally, all_of, any_of, at_least, check_overlap, fewest_to_split, majority, member,
-  members, weighted,
+  Blockers, Tally, all_of, at_least, check_overlap, fewest_to_split, member, members, weighted,
 }
-import ./samples { grid_quorum, majority_of, nodes, sites_of_letters, uneven_majority }
+import ./helpers/samples { grid_quorum, majority_of, nodes, sites_of_letters, uneven_majority }
 
 fn group(names: [Text]) -> Set<Text> { Set.of(names) }
 

@@ -3,7 +3,7 @@ import quorum {
   Rule, RuleError, Sites, Tally, all_of, any_of, check_overlap, fewest_to_split, majority, member,
   weighted,
 }
-import ./samples { any_whole, columns, federation, nodes, sites_by, staked }
+import ./helpers/samples { any_whole, columns, federation, nodes, sites_by, staked }
 
 pub type Shape = wide | wrapped | chain | ladder | pairs | overruled | stakes | federated | grid
 

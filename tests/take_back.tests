@@ -3,8 +3,8 @@ import quorum {
   weighted,
 }
 import random
-import ./model
-import ./samples { majority_of, sites_of_letters }
+import ./helpers/model
+import ./helpers/samples { majority_of, sites_of_letters }
 
 // Exactly who matters, in order.
 fn mattering(tally: Tally) -> Text {

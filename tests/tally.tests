@@ -1,7 +1,8 @@
+// Tests `record`, `reply_of` and `verdict`.
 import quorum { Reply, Tally, all_of, majority, members }
 import random
-import ./model
-import ./samples { majority_of }
+import ./helpers/model
+import ./helpers/samples { majority_of }
 
 test "a vote is decided as soon as the rest can't change it" {
   reply = each(Reply.all)

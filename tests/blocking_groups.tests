@@ -2,8 +2,8 @@ import quorum {
   Order, Part, Reply, Rule, RuleError, Tally, all_of, any_of, majority, member, members, weighted,
 }
 import random
-import ./model
-import ./samples { federation, nodes }
+import ./helpers/model
+import ./helpers/samples { federation, nodes }
 
 fn groups(lists: [List<Text>]) -> List<Set<Text>> { lists.map(names => Set.of(names)) }
 
@@ -82,6 +82,12 @@ test "a small budget lists only minimal groups, and admits that some may be miss
       :unfinished(found) => expect found.all(group => expected.has(model.group_of(group)))
     }
   }
+}
+
+test "a group's members are listed in the order that they first appear" (seed: u64) {
+  vote = model.random_vote(seed)
+  :complete(found) = vote.tally.blocking_groups() else panic("the wrong case")
+  expect found.all(group => vote.model.is_in_order(group))
 }
 
 test "a large vote that's nearly over gets a complete list" {

@@ -1,8 +1,8 @@
 // Two rules that are each one threshold over members of equal weight are always settled.
 import quorum { Order, Rule, RuleError, majority, weighted }
 import random
-import ./any_order { expect_always, splits }
-import ./samples { nodes }
+import ./helpers/both_ways { expect_always, splits }
+import ./helpers/samples { nodes }
 
 test "a majority can split from one with two members replaced, and not from one with just one" {
   count = each(3_000, 10_000)

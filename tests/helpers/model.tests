@@ -90,6 +90,21 @@ pub fn Model.has_member(self, at: Int) -> Bool {
   }
 }
 
+// The member in each place, from left to right.
+fn Model.places(self) -> List<Text> {
+  match self {
+    :one(at) => [names[at]]
+    :some_of(_, parts) => parts.flat_map(((_, inner)) => inner.places())
+  }
+}
+
+// Whether a group lists its members in the order that they first appear. Sets are equal in any
+// order, so `==` can't tell.
+pub fn Model.is_in_order(self, group: Set<Text>) -> Bool {
+  places = @places()
+  group.keys().map(name => places.find(name) else panic("a stranger")).is_sorted()
+}
+
 pub fn group_of(members: Set<Text>) -> Int {
   var group = 0
   for name in members { group |= 1 << (names.find(name) else panic("a stranger")) }

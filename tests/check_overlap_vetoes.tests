@@ -1,19 +1,14 @@
 // Two rules always overlap if some member can block each of them alone.
-import quorum {
-  Order, Part, Rule, RuleError, all_of, any_of, fewest_to_split, member, weighted,
-  weighted_majority,
-}
+import quorum { Order, Part, Rule, RuleError, all_of, any_of, member, weighted }
 import random
-import ./any_order { expect_always, splits }
-import ./samples { node, uneven_majority }
+import ./helpers/both_ways { expect_always, splits }
+import ./helpers/samples { node, uneven_majority }
 
-test "a rule that needs an auditor overlaps that auditor, who alone can split them" {
+test "a rule that needs an auditor overlaps that auditor" {
   var order = Order(u64(each(0..6)))
   auditor = member("auditor")
   audited = order.of(all_of([uneven_majority(0, 24), auditor]))
   expect_always(audited, auditor)
-  expect fewest_to_split(audited, auditor) is :exactly(1, _)
-  expect fewest_to_split(auditor, audited) is :exactly(1, _)
 }
 
 test "so does a rule that needs the auditor in each of its alternatives" {

@@ -1,7 +1,9 @@
-import quorum { Rule, all_of, at_least, check_overlap, majority, member, members }
+// The other check_overlap files each test one kind of rule that README.md says is always settled.
+import quorum { Order, all_of, at_least, check_overlap, majority, member, members }
 import random
-import ./model
-import ./samples { any_whole, columns, federation, nodes, rows, staked }
+import ./helpers/both_ways { expect_always }
+import ./helpers/model
+import ./helpers/samples { any_whole, columns, federation, nodes, rows, staked }
 
 test "majorities overlap, and halves needn't" {
   four = members(["a", "b", "c", "d"])
@@ -45,6 +47,12 @@ test "a federation needs more than half of its organizations" {
 test "large rules of one shape are shown to overlap in a single pass" {
   rule = each(majority(nodes(0, 1_000)), federation(201, 400), staked(2, 0, 1_000))
   expect check_overlap(rule, rule, budget: 4_000) == :always
+}
+
+test "a large majority or stake overlaps a copy that's listed in another order" {
+  var order = Order(1)
+  rule = if each(false, true) { majority(nodes(0, 100_000)) } else { staked(2, 0, 100_000) }
+  expect_always(order.of(rule), order.of(rule))
 }
 
 test "two thirds of the stake overlap after stakes shift and validators come and go" {
@@ -102,5 +110,14 @@ test "a small budget never gives a wrong answer" (seed: u64) {
       }
       :unfinished => {}
     }
+  }
+}
+
+test "each group of a counterexample is in the order of its own rule" (seed: u64) {
+  var rng = random.new(seed)
+  first = model.random_model(edit rng)
+  second = model.random_model(edit rng)
+  if check_overlap(first.rule(), second.rule()) is :disjoint(one, other) {
+    expect first.is_in_order(one) and second.is_in_order(other)
   }
 }

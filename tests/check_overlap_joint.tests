@@ -1,11 +1,11 @@
 // Rules that both require the same majority always overlap, however uneven its weights are.
 import quorum {
-  Part, Rule, RuleError, all_of, any_of, at_least, check_overlap, majority, member, members,
+  Order, Part, Rule, RuleError, all_of, any_of, at_least, check_overlap, majority, member, members,
   weighted, weighted_majority,
 }
 import random
-import ./any_order { expect_always, splits }
-import ./samples { node, random_requiring, uneven_majority }
+import ./helpers/both_ways { expect_always, splits }
+import ./helpers/samples { node, nodes, random_requiring, uneven_majority }
 
 fn old_stake(count: Int) -> Rule fails RuleError { uneven_majority(1, count + 1, 7_919) }
 fn new_stake(count: Int) -> Rule fails RuleError { uneven_majority(1, count + 1, 104_729) }
@@ -15,6 +15,13 @@ fn joint(count: Int) -> Rule fails RuleError { all_of([old_stake(count), new_sta
 test "a joint rule overlaps each of its halves" {
   count = each(30, 1_000)
   expect_always(joint(count), each(old_stake(count), new_stake(count)))
+}
+
+test "a joint rule of two majorities of 100 overlaps each of them in any order" (seed: u64) {
+  var rng = random.new(seed), order = Order(~seed)
+  from = rng.below(101)
+  halves = [majority(nodes(0, 100)), majority(nodes(from, from + 100))]
+  for half in halves { expect_always(order.of(all_of(halves)), order.of(half)) }
 }
 
 test "a joint rule with an auditor overlaps its half" {

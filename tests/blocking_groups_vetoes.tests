@@ -1,7 +1,7 @@
 // Members who can block alone are listed before any other group is looked for.
 import quorum { Blocking, Tally, all_of, any_of, at_least, majority, member, members }
-import ./model
-import ./samples { nodes }
+import ./helpers/model
+import ./helpers/samples { nodes }
 
 fn groups_of(blocking: Blocking) -> List<Set<Text>> {
   match blocking {

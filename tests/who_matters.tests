@@ -1,6 +1,6 @@
 import quorum { Tally, all_of, any_of, majority, member, members, weighted }
-import ./model
-import ./samples { federation, nodes, staked }
+import ./helpers/model
+import ./helpers/samples { federation, nodes, staked }
 
 test "the rest of a region stops mattering once it has decided" {
   var tally = Tally(federation(2, 3))
@@ -70,5 +70,12 @@ test "a small budget leaves out nobody who matters, and lists nobody who has rep
         expect names.has_all(mattering) and names.all(name => vote.tally.reply_of(name) is none)
       }
     }
+  }
+}
+
+test "members are listed in the order that they first appear" (seed: u64) {
+  vote = model.random_vote(seed)
+  for budget in [100, quorum.default_budget] {
+    expect vote.model.is_in_order(vote.tally.who_matters(budget).members())
   }
 }

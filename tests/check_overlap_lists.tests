@@ -1,8 +1,11 @@
-// A list of groups is any one of several groups, each of which needs all of its members.
-import quorum { Order, Rule, RuleError, all_of, any_of, fewest_to_split, member, weighted }
+// Two lists of groups are always settled, and so are two rules that require lists which cross. A
+// list is any one of several groups, each of which needs all of its members.
+import quorum { Order, Rule, RuleError, all_of, any_of, member, weighted }
 import random
-import ./any_order { expect_always, splits }
-import ./samples { any_whole, columns, grid_quorum, node, nodes, random_requiring, rows, zigzag }
+import ./helpers/both_ways { expect_always, splits }
+import ./helpers/samples {
+  any_whole, columns, grid_quorum, node, nodes, random_requiring, rows, zigzag,
+}
 
 fn names(numbers: [Int]) -> Set<Text> { Set.of(numbers.map(number => "node{number}")) }
 
@@ -10,15 +13,6 @@ test "any row crosses any column" {
   side = each(10, 30)
   var order = Order(u64(each(0..4)))
   expect_always(order.of(any_whole(zigzag(rows(side)))), order.of(any_whole(columns(side))))
-}
-
-test "one member can split a row from a column" {
-  var order = Order(u64(each(0..2)))
-  row = order.of(any_whole(zigzag(rows(10))))
-  column = order.of(any_whole(columns(10)))
-  for fewest in [fewest_to_split(row, column), fewest_to_split(column, row)] {
-    expect fewest is :exactly(1, _) | :between(1, _, _)
-  }
 }
 
 test "a column that stops short can split from the last row" {
@@ -96,14 +90,6 @@ test "a quorum of a row and a column overlaps itself" {
   rule = all_of([any_whole(zigzag(rows(side))), any_whole(columns(side))])
   expect_always(order.of(rule), order.of(rule))
   expect_always(grid_quorum(side), grid_quorum(side))
-}
-
-test "it takes at least one member to split a quorum of a row and a column" {
-  side = each(7, 10, 30)
-  var order = Order(u64(each(0..2)))
-  rule = all_of([any_whole(zigzag(rows(side))), any_whole(columns(side))])
-  fewest = fewest_to_split(order.of(rule), order.of(rule))
-  expect fewest is :exactly(2, _) | :between(1..=2, _, _)
 }
 
 // Requires a list, beside lists and majorities of the same members. That adds at most 900 to its
