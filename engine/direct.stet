@@ -56,7 +56,7 @@ fn compare_counts(premise: Formula, conclusion: Formula) -> Finding {
   taken = take_sparingly(premise, free).taken
   proof members_are_enough(taken, premise)
   voters = taken.members()
-  if conclusion.holds_for(voters) { :unknown } else { :refuted(voters.keys()) }
+  if conclusion.holds_with_only(voters) { :unknown } else { :refuted(voters.keys()) }
 }
 
 fn counts_members(formula: Formula) -> Bool {
@@ -71,8 +71,8 @@ fn compare_vetoes(premise: Formula, conclusion: Formula, count: ProofOnly<Size>)
   claim result.is_true_of(premise, conclusion)
 
   needed = vetoes_of(premise, count)
-  if conclusion.holds_for(needed) { return :implied }
-  if premise.holds_for(needed) { :refuted(needed.keys()) } else { :unknown }
+  if conclusion.holds_with_only(needed) { return :implied }
+  if premise.holds_with_only(needed) { :refuted(needed.keys()) } else { :unknown }
 }
 
 // Tries each list of groups that the premise requires, or is. A required part that's a single group

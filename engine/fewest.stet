@@ -4,9 +4,9 @@ import ./budget { Budget, OutOfBudget }
 import ./estimate as estimates { estimate, narrows, places_won }
 import ./formula {
   Formula, Gate, Term, all_votes_hold, has_vote, holds, is_numbered_below, mentions,
-  more_votes_hold, needs_a_vote, score,
+  more_votes_hold, score,
 }
-import ./lone { is_lone, lone_members, only }
+import ./lone { is_lone, lone_members }
 import ./picking { count_holding, fewest_terms }
 
 // It's exact if the example is no larger than the floor.

@@ -134,7 +134,9 @@ pub fn gate(need: Int, take terms: List<Term>) -> Formula {
   :gate(Frozen.of(Gate { need: still_needed, terms, first_member }))
 }
 
-// What's left of the formula once one member's vote is known.
+// What's left of the formula once one member's vote is known. This is the same walk as `given_all`,
+// and is kept apart for speed, since every search makes it at each branch. One walk that took a
+// closure for both made a search 8% slower.
 pub fn Formula.given(self, member: Int, vote: Bool) -> Formula {
   claim every other: Int {
     if mentions(result, other) { other != member and mentions(self, other) }
@@ -263,26 +265,16 @@ pub fn Formula.opposite(self) -> Formula {
   }
 }
 
-pub fn Formula.holds_with(self, votes: [Bool]) -> Bool {
+// Whether the formula holds, given every member's vote.
+pub fn Formula.holds_with_votes(self, votes: [Bool]) -> Bool {
   proved require is_numbered_below(self, votes.size)
   claim result == holds(self, votes)
 
-  match self {
-    :settled(value) => value
-    :member(member) => votes[member]
-    :gate(Gate { need, terms, .. }) => {
-      var won = 0
-      for term in terms {
-        if term.formula.holds_with(votes) { won += term.weight }
-      }
-
-      won >= need
-    }
-  }
+  @holds_where(member => votes.get(member) == true)
 }
 
 // Whether these members' votes alone make the formula hold.
-pub fn Formula.holds_for(self, voters: Set<Int>) -> Bool {
+pub fn Formula.holds_with_only(self, voters: Set<Int>) -> Bool {
   claim every votes: [Bool] {
     if result and every voter in voters { has_vote(votes, voter) } { holds(self, votes) }
   }
@@ -291,22 +283,51 @@ pub fn Formula.holds_for(self, voters: Set<Int>) -> Bool {
     if not result and are_among(votes, voters) { not holds(self, votes) }
   }
 
+  @holds_where(member => voters.has(member))
+}
+
+// The walk behind both of those.
+fn Formula.holds_where(self, has_voted: pure fn(Int) -> Bool) -> Bool {
+  claim every votes: [Bool] {
+    if every member: Int {
+      if has_voted(member) { has_vote(votes, member) }
+    } {
+      if result { holds(self, votes) }
+    }
+  }
+
+  claim every votes: [Bool] {
+    if every member: Int {
+      if has_vote(votes, member) { has_voted(member) }
+    } {
+      if holds(self, votes) { result }
+    }
+  }
+
   match self {
     :settled(value) => value
-    :member(member) => voters.has(member)
+    :member(member) => has_voted(member)
     :gate(Gate { need, terms, .. }) => {
       var won = 0
       for at, term in terms {
         invariant 0 <= won <= weight_of(terms[..at])
         invariant every votes: [Bool] {
-          if every voter in voters { has_vote(votes, voter) } { score(terms[..at], votes) >= won }
+          if every member: Int {
+            if has_voted(member) { has_vote(votes, member) }
+          } {
+            score(terms[..at], votes) >= won
+          }
         }
 
         invariant every votes: [Bool] {
-          if are_among(votes, voters) { score(terms[..at], votes) <= won }
+          if every member: Int {
+            if has_vote(votes, member) { has_voted(member) }
+          } {
+            score(terms[..at], votes) <= won
+          }
         }
 
-        if term.formula.holds_for(voters) { won += term.weight }
+        if term.formula.holds_where(has_voted) { won += term.weight }
       }
 
       won >= need

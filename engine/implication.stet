@@ -2,7 +2,7 @@
 
 import ./budget { Budget, OutOfBudget }
 import ./formula {
-  Formula, Gate, Term, has_vote, holds, mentions, more_votes_hold, needs_a_vote, score, weight_of,
+  Formula, Gate, Term, has_vote, holds, mentions, more_votes_hold, score, weight_of,
 }
 
 pub spec fn implies(premise: Formula, conclusion: Formula) -> Bool {

@@ -2,10 +2,10 @@
 
 import ./budget { Budget, OutOfBudget }
 import ./formula {
-  Formula, Gate, Term, all_votes_hold, needs_a_vote, score, has_vote, holds, is_numbered_below,
-  mentions, more_votes_hold,
+  Formula, Gate, Term, all_votes_hold, has_vote, holds, is_numbered_below, mentions,
+  more_votes_hold, needs_a_vote, score,
 }
-import ./implication { are_votes_of, find_counterexample, implies }
+import ./implication { are_votes_of, find_counterexample }
 
 part shortcut, proofs/shortcut
 
@@ -123,7 +123,7 @@ fn confirm(
     had_vote = votes[other]
     votes[member] = had_vote
     votes[other] = not had_vote
-    if formula.holds_with(votes) != had_vote {
+    if formula.holds_with_votes(votes) != had_vote {
       prove votes.with_item_at(other, had_vote) == tie.with_item_at(member, had_vote)
       unconfirmed.swap_remove(other)
     }

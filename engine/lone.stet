@@ -1,8 +1,8 @@
 // Finds the members whose vote alone makes a formula hold, in one pass.
 
 import ./formula {
-  Formula, Gate, Term, Weight, are_opposed, has_vote, holds, is_numbered_below, mentions,
-  more_votes_hold, needs_a_vote,
+  Formula, Gate, Term, Weight, has_vote, holds, is_numbered_below, mentions, more_votes_hold,
+  needs_a_vote,
 }
 
 // The votes of `count` members, when just this one has voted.

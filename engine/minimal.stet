@@ -199,7 +199,7 @@ fn needs_all(formula: Formula, chosen: [Bool], edit budget: Budget) -> Bool fail
     if not is_chosen { continue }
     budget.spend(cost)
     votes[member] = false
-    if formula.holds_with(votes) { return false }
+    if formula.holds_with_votes(votes) { return false }
     votes[member] = true
   }
 

@@ -2,14 +2,13 @@
 
 import ./budget { Budget, OutOfBudget }
 import ./fewest {
-  are_enough, find_fewest, have_voted, is_floor, members_are_enough, passes_per_branch, turnout,
+  are_enough, find_fewest, have_voted, members_are_enough, passes_per_branch, turnout,
 }
 import ./formula {
-  Formula, all_votes_hold, are_opposed, has_vote, holds, is_numbered_below, is_opposite, mentions,
-  more_votes_hold,
+  Formula, has_vote, holds, is_numbered_below, is_opposite, mentions, more_votes_hold,
 }
-import ./implication { are_votes_of, find_counterexample, implies, is_counterexample }
-import ./regroup { by_site, is_by_site, spread }
+import ./implication { find_counterexample, implies, is_counterexample }
+import ./regroup { by_site, spread }
 import ./sharing { both, evened, must_share }
 import ./sparing { take_sparingly }
 

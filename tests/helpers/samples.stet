@@ -103,6 +103,8 @@ pub fn random_rule(
   while left > 0 {
     inner = min(left, 1 + rng.below(largest))
     if not is_even { weight = 1 + rng.below(heaviest) }
+
+    // allow(may-not-terminate): Each part is smaller than the whole.
     parts.push(random_rule(edit rng, inner, next_node, is_even).weighing(weight))
     left -= inner
   }
