@@ -42,11 +42,9 @@ pub fn check_overlap(first: Rule, second: Rule, budget: Steps = default_budget) 
     more_votes_hold(passes_first, votes_for(:yes, one, numbered), votes_for(:no, other, numbered))
   }
 
-  // Plain kinds of rule are settled directly, if the budget covers a pass over both. That work
-  // isn't taken out of the search's budget, so the search gets as far as it would have without it.
-  if budget - passes_first.size() < blocks_second.size() { return :unfinished }
   var work = Budget(budget)
-  found = match compare_directly(passes_first, blocks_second, proof_only(numbered.size), budget) {
+  if not work.allows_passes([passes_first.size(), blocks_second.size()]) { return :unfinished }
+  found = match compare_directly(passes_first, blocks_second, proof_only(numbered.size), work) {
     :implied => none
     :refuted(voters) => some(voters)
     :unknown => {

@@ -1,7 +1,7 @@
 // Settles whether one formula implies another, for the plain kinds that need no search. A search
 // takes members in the order of their numbers, so how far it gets depends on how a rule is listed.
 
-import ./budget { Budget, OutOfBudget, Steps }
+import ./budget { Budget, OutOfBudget }
 import ./fewest { members_are_enough }
 import ./formula { Formula, Gate, is_numbered_below }
 import ./implication { implies, implies_by_weight, is_counterexample }
@@ -22,12 +22,12 @@ pub spec fn Finding.is_true_of(self, premise: Formula, conclusion: Formula) -> B
   }
 }
 
-// This takes a few passes over each formula, and up to `steps` more for lists of groups.
+// This takes a few passes over each formula, and a budget of its own for lists of groups.
 pub fn compare_directly(
   premise: Formula,
   conclusion: Formula,
   count: ProofOnly<Size>,
-  steps: Steps,
+  budget: Budget,
 ) -> Finding {
   proved require is_numbered_below(premise, count) and count <= Size.max_items()
   claim result.is_true_of(premise, conclusion)
@@ -40,8 +40,8 @@ pub fn compare_directly(
 
   // A search would see this in its first pass, so it shouldn't have to wait for the groups.
   if implies_by_weight(premise, conclusion) { return :implied }
-  var budget = Budget(steps)
-  compare_lists(premise, conclusion, count, edit budget) catch _ { :unknown }
+  var for_lists = budget.for_own_stage()
+  compare_lists(premise, conclusion, count, edit for_lists) catch _ { :unknown }
 }
 
 // Settles two gates that each count members of equal weight, if nobody is listed twice in either.

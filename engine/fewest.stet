@@ -50,9 +50,8 @@ pub fn find_fewest(formula: Formula, count: ProofOnly<Size>, edit budget: Budget
     return Fewest { floor: 1, example: [member] }
   }
 
-  // This estimate has a budget of its own, so that the search gets as far as it would without it.
-  var spare = copy budget
-  Fewest { floor, example } = estimate_members(formula, places_in(formula), edit spare)
+  var estimating = budget.for_own_stage()
+  Fewest { floor, example } = estimate_members(formula, places_in(formula), edit estimating)
   var best = copy example
   if floor < best.size {
     search(formula, [], proof_only(formula), edit best, edit budget) catch _ {
@@ -108,12 +107,12 @@ fn search(
   prove rest.heaviest_member() is some(member) and places.has(member)
   busiest = places.entry_list().max_by(entry => entry.value) else never
 
-  // Tables are kept for where they give an exact answer, since one can cost as much as many passes.
-  var no_budget = Budget(0)
+  // Tables are only worth their cost where they give an exact answer.
+  var rough = Budget.for_passes_only()
   found = if busiest.value == 1 {
     estimate_members(rest, places, edit budget)
   } else {
-    estimate_members(rest, places, edit no_budget)
+    estimate_members(rest, places, edit rough)
   }
 
   if chosen.size + found.example.size < best.size { best = chosen + found.example }

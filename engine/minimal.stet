@@ -57,9 +57,7 @@ pub fn find_minimal_groups(formula: Formula, count: Size, edit budget: Budget) -
     }
   }
 
-  // The lone members take a pass or two. That needs a budget that covers one, but isn't taken out
-  // of it, so the search gets as far as it would have without them.
-  if budget.left < formula.size() {
+  if not budget.allows_passes([formula.size()]) {
     return MinimalGroups { lone: [], others: [], is_complete: false }
   }
 

@@ -115,8 +115,8 @@ fn search(pair: Pair, limit: Int, barred: Set<Int>, site_of: [Int], edit budget:
   budget.spend_each(pair.second.size(), passes_per_branch)
   needed = pair.sites_needed(site_of).given_all(barred, false)
   if needed is :settled(false) { return none }
-  var no_budget = Budget(0)
-  fewest = find_fewest(needed, proof_only(site_of.size), edit no_budget)
+  var rough = Budget.for_passes_only()
+  fewest = find_fewest(needed, proof_only(site_of.size), edit rough)
   if fewest.floor > limit { return none }
 
   // The sites that the weights call for are the likeliest to do.
