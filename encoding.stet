@@ -90,11 +90,12 @@ fn renumbered(formula: Formula, from: Set<Text>, to: Set<Text>) -> Formula {
     holds(result, votes_for(:no, group, to)) == holds(formula, votes_for(:no, group, from))
   }
 
-  match formula {
-    :settled(_) => formula
+  decreases size_of(formula)
+
+  match formula.unwrapped() {
+    :settled(value) => :settled(value)
     :member(number) => :member(to.position(from.key_at(number)) else never)
     :gate(Gate { need, terms, .. }) => {
-      if terms is [term] { return renumbered(term.formula, from, to) }
       var moved = List<Term>()
       for at, term in terms {
         invariant every done in moved { is_numbered_below(done.formula, to.size) }

@@ -3,12 +3,10 @@
 
 import ./budget { Budget, OutOfBudget }
 import ./fewest { members_are_enough }
-import ./formula { Formula, Gate, is_numbered_below }
+import ./formula { Formula, Gate, evened, is_numbered_below, size_of }
 import ./implication { implies, implies_by_weight, is_counterexample }
 import ./lone { vetoes_of }
-import ./picking { total_weight }
 import ./required { implies_by_required_gate }
-import ./sharing { evened }
 import ./sparing { take_sparingly }
 
 // The votes of the members in a `refuted` make the premise hold, and not the conclusion.
@@ -85,22 +83,13 @@ fn compare_lists(
 ) -> Finding fails OutOfBudget {
   proved require is_numbered_below(premise, count) and count <= Size.max_items()
   claim if succeeds { result.is_true_of(premise, conclusion) }
+  decreases size_of(premise)
 
-  :gate(gate) = premise else return :unknown
-  if gate.terms is [only] {
-    return compare_lists(only.formula, conclusion, count, edit budget)
-  }
-
-  if takes_any(gate) {
-    return compare_groups(premise, conclusion, count, edit budget)
-  }
-
-  total = total_weight(gate.terms)
-  for term in gate.terms {
-    is_required = total - term.weight < gate.need
-    if is_required and compare_lists(term.formula, conclusion, count, edit budget) is :implied {
-      return :implied
-    }
+  whole = premise.unwrapped()
+  :gate(gate) = whole else return :unknown
+  if gate.takes_any() { return compare_groups(whole, conclusion, count, edit budget) }
+  for term in gate.required_terms() {
+    if compare_lists(term.formula, conclusion, count, edit budget) is :implied { return :implied }
   }
 
   :unknown
@@ -116,7 +105,7 @@ fn compare_groups(
   proved require is_numbered_below(list, count) and count <= Size.max_items()
   claim if succeeds { result.is_true_of(list, conclusion) }
 
-  if list is :gate(gate) and takes_any(gate) {
+  if list is :gate(gate) and gate.takes_any() {
     for term in gate.terms {
       finding = compare_groups(term.formula, conclusion, count, edit budget)
       if finding is not :implied { return finding }
@@ -128,5 +117,3 @@ fn compare_groups(
   budget.spend(conclusion.size())
   compare_vetoes(list, conclusion, count)
 }
-
-fn takes_any(gate: Gate) -> Bool { gate.terms.all(term => term.weight >= gate.need) }

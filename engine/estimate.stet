@@ -2,11 +2,11 @@
 // a different member, so that a gate only needs to know the estimates of its terms.
 
 import ./budget { Budget, OutOfBudget }
-import ./formula { Formula, Gate, Term, has_vote, holds, mentions, score, size_of, weight_of }
-import ./implication { implies }
-import ./picking {
-  count_holding, count_to_reach, fewest_terms, first_enough, least_weight, total_weight,
+import ./formula {
+  Formula, Gate, Term, has_vote, holds, mentions, score, size_of, total_weight, weight_of,
 }
+import ./implication { implies }
+import ./picking { count_holding, count_to_reach, fewest_terms, first_enough, least_weight }
 
 part knapsack
 

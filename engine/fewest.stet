@@ -87,7 +87,8 @@ fn search(
   }
 
   // If any one term will do, as for the halves of a joint rule, it doesn't matter what they share.
-  if rest is :gate(Gate { need, terms, .. }) and terms.all(term => term.weight >= need) {
+  if rest is :gate(gate) and gate.takes_any() {
+    terms = gate.terms
     budget.spend(terms.size)
     for at, term in terms {
       invariant are_enough(best, whole) and best.size <= (old best).size

@@ -1,6 +1,8 @@
 // The form of a rule that the searches work on. Members are numbers, and whatever has been decided
 // is folded away, so that two ways of reaching the same position give equal formulas.
 
+part gates
+
 pub type Weight = Int where it >= 0
 
 // A search keeps many formulas, and Frozen keeps each of their terms small.

@@ -26,3 +26,18 @@ test "the first of the heaviest terms is decided first" {
   formula = gate(4, [term(1, :member(5)), term(3, two_of_three()), term(3, :member(4))])
   expect formula.heaviest_member() == 0 and formula.first_member() == 5 and formula.size() == 7
 }
+
+test "a term is required just when the others weigh too little without it" {
+  terms = [term(5, two_of_three()), term(3, :member(3)), term(4, :member(4))]
+  expect gate(7, terms) is :gate(loose) and loose.required_terms().is_empty()
+  expect gate(8, terms) is :gate(tight) and tight.required_terms() == [terms[0]]
+}
+
+test "gates of one term are taken away, down to the first that has more" {
+  expect gate(1, [term(2, gate(1, [term(1, two_of_three())]))]).unwrapped() == two_of_three()
+}
+
+test "a need is rounded up to whole terms" {
+  expect evened(gate(each(3, 4), [0, 1, 2].map(member => term(2, :member(member)))))
+    == two_of_three()
+}

@@ -1,6 +1,6 @@
 // Picks terms from a list by their weights.
 
-import ./formula { Formula, Term, gate, holds, mentions, score, weight_of }
+import ./formula { Formula, Term, gate, holds, mentions, score, total_weight, weight_of }
 
 pub spec fn count_holding(terms: [Term], votes: [Bool]) -> Int {
   terms.count(term => holds(term.formula, votes))
@@ -39,15 +39,6 @@ pub fn least_weight(count: Int, terms: [Term]) -> Int {
   }
 
   total_weight(sorted[..count])
-}
-
-pub fn total_weight(terms: [Term]) -> Int {
-  proved require weight_of(terms) <= Int.max_value()
-  claim result == weight_of(terms) and result >= 0
-
-  var total = 0
-  for term in terms { total += term.weight }
-  total
 }
 
 // A gate over as many of the first terms as it takes to weigh `need`.

@@ -52,7 +52,7 @@ pub fn by_site(formula: Formula, site_of: [Int]) -> Formula {
       }
 
       moved.sort_by(term => term.formula.first_member() else -1)
-      simplest_gate(need, merged(moved))
+      gate(need, merged(moved)).unwrapped()
     }
   }
 }
@@ -84,17 +84,4 @@ fn merged(terms: [Term]) -> List<Term> {
   }
 
   kept
-}
-
-// A gate over one term is just that term.
-fn simplest_gate(need: Int, take terms: List<Term>) -> Formula {
-  proved require 1 <= need <= weight_of(terms) <= Int.max_value() and are_open(terms)
-  claim result is not :settled(_)
-  claim every votes: [Bool] { holds(result, votes) == (score(old terms, votes) >= need) }
-  claim every member: Int {
-    if mentions(result, member) { is_among(member, old terms) }
-  }
-
-  if terms is [only] { return only.formula }
-  gate(need, terms)
 }

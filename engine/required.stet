@@ -1,7 +1,7 @@
 // Sees that one formula implies another from a single gate of each, whatever else they have. A
 // search could take exponential time to see that, if it started on another gate.
 
-import ./formula { Formula, Gate, Term, holds, score, weight_of }
+import ./formula { Formula, Gate, Term, holds, score, size_of }
 import ./implication { implies }
 
 // The least that some lists of members score when the premise holds. Only gates that have no gates
@@ -29,23 +29,15 @@ pub fn implies_by_required_gate(premise: Formula, conclusion: Formula) -> Bool {
 fn add_floors(required: Formula, premise: ProofOnly<Formula>, edit floors: Floors) {
   proved require implies(premise, required) and are_floors_of(floors, premise)
   claim are_floors_of(floors, premise)
+  decreases size_of(required)
 
-  :gate(Gate { need, terms, .. }) = required else return
-  if are_members(terms) {
-    floors[terms] = max(floors.get(terms) else need, need)
+  :gate(gate) = required else return
+  if are_members(gate.terms) {
+    floors[gate.terms] = max(floors.get(gate.terms) else gate.need, gate.need)
     return
   }
 
-  var total = 0
-  for at, term in terms {
-    invariant total == weight_of(terms[..at])
-
-    total += term.weight
-  }
-
-  for term in terms {
-    if total - term.weight < need { add_floors(term.formula, premise, edit floors) }
-  }
+  for term in gate.required_terms() { add_floors(term.formula, premise, edit floors) }
 }
 
 fn follows_from(conclusion: Formula, floors: Floors, premise: ProofOnly<Formula>) -> Bool {

@@ -1,8 +1,9 @@
 // Works out from two formulas' weights what any two groups that satisfy them have to share.
 
-import ./formula { Formula, Gate, Term, gate, has_vote, holds, mentions, score, weight_of }
+import ./formula {
+  Formula, Gate, Term, gate, has_vote, holds, mentions, score, total_weight, weight_of,
+}
 import ./implication { starts_before }
-import ./picking { total_weight }
 
 pub spec fn both(one: [Bool], other: [Bool]) -> [Bool] {
   claim result.size == one.size
@@ -63,36 +64,4 @@ pub fn must_share(first: Formula, second: Formula) -> Formula {
   can_lose = total_weight(others) - other_need
   if need - free <= can_lose { return :settled(true) }
   gate(need - free - can_lose, pairs)
-}
-
-// Counts terms in place of weight, in each gate whose terms all weigh the same. A need of 5 from
-// terms that weigh 2 is really a need of 6, and `must_share` can't see that.
-pub fn evened(formula: Formula) -> Formula {
-  claim every votes: [Bool] { holds(result, votes) == holds(formula, votes) }
-  claim every member: Int {
-    if mentions(result, member) { mentions(formula, member) }
-  }
-
-  :gate(Gate { need, terms, .. }) = formula else return formula
-  unit = terms[0].weight
-  is_even = terms.all(term => term.weight == unit)
-  var counted = List<Term>()
-  for at, term in terms {
-    invariant weight_of(counted) <= weight_of(terms[..at])
-    invariant every votes: [Bool] {
-      score(terms[..at], votes)
-        == if is_even { unit * score(counted, votes) } else { score(counted, votes) }
-    }
-
-    invariant every member: Int {
-      if any done in counted { mentions(done.formula, member) } { mentions(formula, member) }
-    }
-
-    counted.push(Term {
-      weight: if is_even { 1 } else { term.weight },
-      formula: evened(term.formula),
-    })
-  }
-
-  gate(if is_even { need.ceil_div(unit) } else { need }, counted)
 }

@@ -1,8 +1,8 @@
 // Picks members who make a formula hold, and tries to leave enough for a second group.
 
 import ./estimate { narrows }
-import ./formula { Formula, Gate, Term, mentions, score, weight_of }
-import ./picking { count_to_reach, first_enough, total_weight }
+import ./formula { Formula, Gate, Term, mentions, score, total_weight, weight_of }
+import ./picking { count_to_reach, first_enough }
 
 pub data Sparing { taken: Formula, leaves_enough: Bool }
 

@@ -5,11 +5,11 @@ import ./fewest {
   are_enough, find_fewest, have_voted, members_are_enough, passes_per_branch, turnout,
 }
 import ./formula {
-  Formula, has_vote, holds, is_numbered_below, is_opposite, mentions, more_votes_hold,
+  Formula, evened, has_vote, holds, is_numbered_below, is_opposite, mentions, more_votes_hold,
 }
 import ./implication { find_counterexample, implies, is_counterexample }
 import ./regroup { by_site, spread }
-import ./sharing { both, evened, must_share }
+import ./sharing { both, must_share }
 import ./sparing { take_sparingly }
 
 part proofs/split
