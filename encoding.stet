@@ -90,6 +90,7 @@ fn renumbered(formula: Formula, from: Set<Text>, to: Set<Text>) -> Formula {
     holds(result, votes_for(:no, group, to)) == holds(formula, votes_for(:no, group, from))
   }
 
+  claim terminates
   decreases size_of(formula)
 
   match formula.unwrapped() {
@@ -103,6 +104,7 @@ fn renumbered(formula: Formula, from: Set<Text>, to: Set<Text>) -> Formula {
           score(moved, votes_for(:no, group, to)) == score(terms[..at], votes_for(:no, group, from))
         }
 
+        // allow(deep-input): This follows a rule's nesting, which is limited.
         moved.push(Term { weight: term.weight, formula: renumbered(term.formula, from, to) })
       }
 

@@ -43,16 +43,11 @@ pub fn check_overlap(first: Rule, second: Rule, budget: Steps = default_budget) 
   }
 
   var work = Budget(budget)
-  if not work.allows_passes([passes_first.size(), blocks_second.size()]) { return :unfinished }
-  found = match compare_directly(passes_first, blocks_second, proof_only(numbered.size), work) {
-    :implied => none
-    :refuted(voters) => some(voters)
-    :unknown => {
-      find_counterexample(passes_first, blocks_second, edit work) catch _ { return :unfinished }
-    }
+  finding = compare(passes_first, blocks_second, proof_only(numbered.size), edit work) catch _ {
+    return :unfinished
   }
 
-  voters = found else return :always
+  :refuted(voters) = finding else return :always
 
   // The voters pass the first rule. They don't block the second, so everyone else passes that.
   backers = names_of(voters, numbered)

@@ -6,18 +6,17 @@ pub module
 must only panic explicitly
 
 import ./engine/budget as budgets { Budget }
-import ./engine/direct { compare_directly }
 import ./engine/fewest { are_enough, find_fewest, have_voted, is_floor, turnout }
 import ./engine/influence {
   find_influence, has_influence, ignores, keeps_others, someone_has_a_say, tips,
 }
 import ./engine/lone { is_lone, only }
 import ./engine/minimal { find_minimal_groups, is_minimal }
-import ./engine/implication { are_votes_of, find_counterexample, implies }
+import ./engine/implication { are_votes_of, compare }
 import ./engine/regroup { by_site, is_by_site, mentions_site, spread }
 import ./engine/split { Pair, find_fewest_shared }
 import ./engine/formula {
-  Formula, Gate, Term, all_votes_hold, gate, has_vote, holds, is_numbered_below, mentions,
+  Formula, Gate, Term, all_votes_hold, gate, has_vote, holds, implies, is_numbered_below, mentions,
   more_votes_hold, needs_a_vote, score, size_of, weight_of,
 }
 

@@ -3,9 +3,8 @@
 
 import ./budget { Budget, OutOfBudget }
 import ./formula {
-  Formula, Gate, Term, has_vote, holds, mentions, score, size_of, total_weight, weight_of,
+  Formula, Gate, Term, has_vote, holds, implies, mentions, score, size_of, total_weight, weight_of,
 }
-import ./implication { implies }
 import ./picking { count_holding, count_to_reach, fewest_terms, first_enough, least_weight }
 
 part knapsack

@@ -36,6 +36,12 @@ pub spec fn holds(formula: Formula, votes: [Bool]) -> Bool {
   }
 }
 
+pub spec fn implies(premise: Formula, conclusion: Formula) -> Bool {
+  every votes: [Bool] {
+    if holds(premise, votes) { holds(conclusion, votes) }
+  }
+}
+
 pub spec fn score(terms: [Term], votes: [Bool]) -> Int {
   terms.sum(term => if holds(term.formula, votes) { term.weight } else { 0 })
 }
@@ -396,6 +402,10 @@ pub fn Formula.first_member(self) -> Int? {
     :member(member) => member
     :gate(Gate { first_member, .. }) => first_member
   }
+}
+
+pub fn Term.starts_before(self, member: Int) -> Bool {
+  @formula.first_member() is some(first) and first < member
 }
 
 // The member to decide next. Taking the heaviest term settles a gate soonest, and finishes one term

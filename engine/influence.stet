@@ -5,9 +5,9 @@ import ./formula {
   Formula, Gate, Term, all_votes_hold, has_vote, holds, is_numbered_below, mentions,
   more_votes_hold, needs_a_vote, score,
 }
-import ./implication { are_votes_of, find_counterexample }
+import ./implication { are_votes_of, compare_by_search }
 
-part shortcut, proofs/shortcut
+part tipping, proofs/tipping
 
 // If it isn't exact, some of the members may have no influence after all.
 pub data Influence { members: Set<Int>, is_exact: Bool }
@@ -99,9 +99,9 @@ fn confirm(
   budget.spend(cost)
   with_vote = formula.given(member, true)
   without_vote = formula.given(member, false)
-  found = find_counterexample(with_vote, without_vote, edit budget)
+  found = compare_by_search(with_vote, without_vote, edit budget)
   unconfirmed.swap_remove(member)
-  voters = found else return false
+  :refuted(voters) = found else return false
 
   var votes = List.filled(count, false)
   for at, voter in voters {

@@ -3,7 +3,6 @@
 import ./formula {
   Formula, Gate, Term, gate, has_vote, holds, mentions, score, total_weight, weight_of,
 }
-import ./implication { starts_before }
 
 pub spec fn both(one: [Bool], other: [Bool]) -> [Bool] {
   claim result.size == one.size
@@ -49,7 +48,7 @@ pub fn must_share(first: Formula, second: Formula) -> Formula {
     }
 
     start = term.formula.first_member() else never
-    next += others[next..].find_where(other => not starts_before(other, start))
+    next += others[next..].find_where(other => not other.starts_before(start))
       else others.size - next
     if next < others.size and others[next].formula.first_member() == start {
       weight = min(term.weight, others[next].weight)

@@ -5,9 +5,10 @@ import ./fewest {
   are_enough, find_fewest, have_voted, members_are_enough, passes_per_branch, turnout,
 }
 import ./formula {
-  Formula, evened, has_vote, holds, is_numbered_below, is_opposite, mentions, more_votes_hold,
+  Formula, evened, has_vote, holds, implies, is_numbered_below, is_opposite, mentions,
+  more_votes_hold,
 }
-import ./implication { find_counterexample, implies, is_counterexample }
+import ./implication { compare_by_search, is_counterexample }
 import ./regroup { by_site, spread }
 import ./sharing { both, must_share }
 import ./sparing { take_sparingly }
@@ -130,7 +131,7 @@ fn search(pair: Pair, limit: Int, barred: Set<Int>, site_of: [Int], edit budget:
     // Nobody else can be shared, so the first group has to leave the second formula unblocked.
     blocks = pair.second.opposite()
     proof only_disjoint_splits_count(pair, blocks, limit, barred, site_of)
-    one = try find_counterexample(pair.first, blocks, edit budget)
+    :refuted(one) = compare_by_search(pair.first, blocks, edit budget) else return none
     other = pair.second.members().difference(Set.of(one)).keys()
     proof counterexample_splits(pair, blocks, one, other, site_of)
     return Groups { one, other }
