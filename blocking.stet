@@ -72,7 +72,7 @@ pub fn Tally.blocking_groups(self, budget: Steps = default_budget) -> Blocking {
   var work = Budget(budget)
   found = find_minimal_groups(blocks, left.size, edit work)
   var groups = found.lone.map(number => names_of([number], left))
-    + found.others.map(votes => voters_of(votes, left))
+    + found.others.map(votes => names_of_votes(votes, left))
 
   spec votes = found.as_votes(left.size)
   prove groups.size == votes.size
@@ -157,16 +157,4 @@ pub fn Rule.blocking_groups(self, budget: Steps = default_budget) -> Blocking {
   }
 
   Tally(self).blocking_groups(budget)
-}
-
-fn voters_of(votes: [Bool], numbered: Set<Text>) -> Set<Text> {
-  proved require votes.size == numbered.size
-  claim is_same_group(as_group(result), votes, numbered)
-
-  var names = Set<Text>()
-  for number, has_voted in votes {
-    if has_voted { names.add(numbered.key_at(number)) }
-  }
-
-  names
 }

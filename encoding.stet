@@ -112,17 +112,3 @@ fn renumbered(formula: Formula, from: Set<Text>, to: Set<Text>) -> Formula {
     }
   }
 }
-
-// The names of some members, in the order of their numbers.
-fn names_of(numbers: [Int], numbered: Set<Text>) -> Set<Text> {
-  proved require every number in numbers { 0 <= number < numbered.size }
-  claim every name: Text {
-    result.has(name) == (numbered.position(name) is some(number) and numbers.has(number))
-  }
-
-  claim result.size <= numbers.size
-
-  var names = Set<Text>()
-  for number in numbers.sorted() { names.add(numbered.key_at(number)) }
-  names
-}

@@ -89,14 +89,12 @@ pub fn fewest_to_split(
     }
   }
 
-  one = first.trimmed(
-    first.group_of(found.example.one, proof_only(pair.first), numbered),
-    edit work,
-  )
-  other = second.trimmed(
-    second.group_of(found.example.other, proof_only(pair.second), numbered),
-    edit work,
-  )
+  backers = names_of(found.example.one, numbered)
+  others = names_of(found.example.other, numbered)
+  prove have_voted(found.example.one, votes_for(:yes, as_group(backers), numbered))
+  prove have_voted(found.example.other, votes_for(:yes, as_group(others), numbered))
+  one = first.trimmed(first.in_order(backers), edit work)
+  other = second.trimmed(second.in_order(others), edit work)
   shared = one.intersection(other)
   lost = numbering.sites_of(shared, numbered, proof_only(sites))
 
@@ -114,21 +112,4 @@ pub fn fewest_to_split(
   } else {
     :between(found.floor, lost.size, example)
   }
-}
-
-// The names of some members, in the order that they first appear in this rule.
-fn Rule.group_of(
-  self,
-  numbers: [Int],
-  passes: ProofOnly<Formula>,
-  numbered: Set<Text>,
-) -> Set<Text> {
-  proved require is_formula_of(passes, self, numbered) and are_enough(numbers, passes)
-  claim satisfies(as_group(result), self) and numbered.has_all(result)
-
-  names = names_of(numbers, numbered)
-  prove have_voted(numbers, votes_for(:yes, as_group(names), numbered))
-  ordered = @members().intersection(names)
-  proof larger_group_satisfies(self, as_group(names), as_group(ordered))
-  ordered
 }

@@ -23,6 +23,8 @@ import ./engine/formula {
 part tally
 part count
 part encoding
+part names
+part trimming
 part overlap
 part mattering
 part blocking

@@ -51,7 +51,7 @@ pub fn find_fewest(formula: Formula, count: ProofOnly<Size>, edit budget: Budget
   }
 
   var estimating = budget.for_own_stage()
-  Fewest { floor, example } = estimate_members(formula, places_in(formula), edit estimating)
+  Fewest { floor, example } = estimate_members(formula, count_places(formula), edit estimating)
   var best = copy example
   if floor < best.size {
     search(formula, [], proof_only(formula), edit best, edit budget) catch _ {
@@ -104,7 +104,7 @@ fn search(
 
   budget.spend(chosen.size)
   budget.spend_each(rest.size(), passes_per_branch)
-  places = places_in(rest)
+  places = count_places(rest)
   prove rest.heaviest_member() is some(member) and places.has(member)
   busiest = places.entry_list().max_by(entry => entry.value) else never
 
@@ -138,20 +138,20 @@ spec fn is_rest_of(rest: Formula, chosen: [Int], whole: Formula) -> Bool {
 }
 
 // How many places each member has.
-type Places = Map<Int, Size>
+type PlaceCounts = Map<Int, Size>
 
-spec fn places_of_voters(places: Places, votes: [Bool]) -> Int {
+spec fn places_of_voters(places: PlaceCounts, votes: [Bool]) -> Int {
   places.entry_list().sum(entry => if has_vote(votes, entry.key) { entry.value } else { 0 })
 }
 
-spec fn are_places_of(places: Places, formula: Formula) -> Bool {
+spec fn are_places_of(places: PlaceCounts, formula: Formula) -> Bool {
   every votes: [Bool] {
     places_of_voters(places, votes) == places_won(formula, votes)
   }
 }
 
 // Turns an estimate in places into one in members, by supposing that the busiest members fill them.
-fn estimate_members(formula: Formula, places: Places, edit budget: Budget) -> Fewest {
+fn estimate_members(formula: Formula, places: PlaceCounts, edit budget: Budget) -> Fewest {
   proved require formula is not :settled(_) and are_places_of(places, formula)
   claim result.floor >= 0
     and is_floor(result.floor, formula)
@@ -172,15 +172,15 @@ fn estimate_members(formula: Formula, places: Places, edit budget: Budget) -> Fe
   Fewest { floor: fewest_terms(found.floor, members), example: found.example.members().keys() }
 }
 
-fn places_in(formula: Formula) -> Places {
+fn count_places(formula: Formula) -> PlaceCounts {
   claim are_places_of(result, formula)
 
-  var places = Places()
+  var places = PlaceCounts()
   add_places(formula, edit places)
   places
 }
 
-fn add_places(formula: Formula, edit places: Places) {
+fn add_places(formula: Formula, edit places: PlaceCounts) {
   claim every member: Int {
     places.has(member) == ((old places).has(member) or mentions(formula, member))
   }

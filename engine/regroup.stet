@@ -1,54 +1,55 @@
-// Turns a formula over members into one over the sites that they're at.
+// Turns a formula over members into one over the sites that they're at. Here and in the other
+// searches, `site_numbers` has the number of each member's site.
 
 import ./formula {
   Formula, Gate, Term, gate, has_vote, holds, is_numbered_below, mentions, score, weight_of,
 }
 
 // The members' votes, when each votes as its site does.
-pub spec fn spread(votes: [Bool], site_of: [Int]) -> [Bool] {
-  claim result.size == site_of.size
-  claim every member, site in site_of { result[member] == has_vote(votes, site) }
+pub spec fn spread(votes: [Bool], site_numbers: [Int]) -> [Bool] {
+  claim result.size == site_numbers.size
+  claim every member, site in site_numbers { result[member] == has_vote(votes, site) }
 
-  site_of.map(site => has_vote(votes, site))
+  site_numbers.map(site => has_vote(votes, site))
 }
 
-pub spec fn mentions_site(formula: Formula, site: Int, site_of: [Int]) -> Bool {
-  any member in 0..site_of.size { site_of[member] == site and mentions(formula, member) }
+pub spec fn mentions_site(formula: Formula, site: Int, site_numbers: [Int]) -> Bool {
+  any member in 0..site_numbers.size { site_numbers[member] == site and mentions(formula, member) }
 }
 
-pub spec fn is_by_site(regrouped: Formula, formula: Formula, site_of: [Int]) -> Bool {
+pub spec fn is_by_site(regrouped: Formula, formula: Formula, site_numbers: [Int]) -> Bool {
   (if formula is :settled(_) { regrouped == formula } else { regrouped is not :settled(_) })
     and (every votes: [Bool] {
-      holds(regrouped, votes) == holds(formula, spread(votes, site_of))
+      holds(regrouped, votes) == holds(formula, spread(votes, site_numbers))
     })
     and every site: Int {
-      if mentions(regrouped, site) { mentions_site(formula, site, site_of) }
+      if mentions(regrouped, site) { mentions_site(formula, site, site_numbers) }
     }
 }
 
 // Terms that come out the same are merged, so a threshold over members has one place for each site.
-pub fn by_site(formula: Formula, site_of: [Int]) -> Formula {
-  proved require is_numbered_below(formula, site_of.size)
-  claim is_by_site(result, formula, site_of)
+pub fn by_site(formula: Formula, site_numbers: [Int]) -> Formula {
+  proved require is_numbered_below(formula, site_numbers.size)
+  claim is_by_site(result, formula, site_numbers)
 
   match formula {
     :settled(_) => formula
-    :member(member) => :member(site_of[member])
+    :member(member) => :member(site_numbers[member])
     :gate(Gate { need, terms, .. }) => {
       var moved = List<Term>()
       for at, term in terms {
         invariant weight_of(moved) == weight_of(terms[..at]) and are_open(moved)
         invariant every votes: [Bool] {
-          score(moved, votes) == score(terms[..at], spread(votes, site_of))
+          score(moved, votes) == score(terms[..at], spread(votes, site_numbers))
         }
 
         invariant every site: Int {
           if any done in moved { mentions(done.formula, site) } {
-            mentions_site(formula, site, site_of)
+            mentions_site(formula, site, site_numbers)
           }
         }
 
-        moved.push(Term { weight: term.weight, formula: by_site(term.formula, site_of) })
+        moved.push(Term { weight: term.weight, formula: by_site(term.formula, site_numbers) })
       }
 
       moved.sort_by(term => term.formula.first_member() else -1)

@@ -2,12 +2,6 @@
 
 part of quorum
 
-spec fn is_same_group(group: Group, votes: [Bool], numbered: Set<Text>) -> Bool {
-  votes.size == numbered.size and every name: Text {
-    group.has(name) == (numbered.position(name) is some(number) and votes[number])
-  }
-}
-
 spec fn votes_of(group: Group, numbered: Set<Text>) -> [Bool] {
   claim if every name in group.keys() { numbered.has(name) } {
     is_same_group(group, result, numbered)

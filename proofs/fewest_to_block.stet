@@ -49,12 +49,6 @@ proof fn floor_survives(
   }
 }
 
-spec fn are_names_of(names: Set<Text>, numbers: [Int], numbered: Set<Text>) -> Bool {
-  every name: Text {
-    names.has(name) == (numbered.position(name) is some(number) and numbers.has(number))
-  }
-}
-
 proof fn sites_are_waited_at(
   tally: Tally,
   blocks: Formula,
