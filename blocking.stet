@@ -68,7 +68,7 @@ pub fn Tally.blocking_groups(self, budget: Steps = default_budget) -> Blocking {
   whole = @formula_for(:no, @members)
   left = names_of(whole.members().keys(), @members)
   blocks = renumbered(whole, @members, left)
-  prove says_who_blocks(blocks, self, left)
+  prove says_who_wins(blocks, :no, self, left)
   var work = Budget(budget)
   found = find_minimal_groups(blocks, left.size, edit work)
   var groups = found.lone.map(number => names_of([number], left))

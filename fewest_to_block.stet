@@ -61,7 +61,7 @@ pub fn Tally.fewest_to_block(
 
   numbering = number_sites(@members, sites)
   blocks = @formula_for(:no, @members)
-  proof settled_by_verdict(self, blocks)
+  proof settled_by_verdict(self, :no, blocks)
   if blocks is :settled(false) { return :unblockable }
 
   var work = Budget(budget)

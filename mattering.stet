@@ -54,41 +54,6 @@ pub fn Tally.who_matters(self, budget: Steps = default_budget) -> Mattering {
   var work = Budget(budget)
   influence = find_influence(passes, @members.size, edit work)
   names = names_of(influence.members.keys(), @members)
-
-  prove every name: Text, passing: Group, failing: Group {
-    if @hinges_on(name, passing, failing) { names.has(name) }
-  } by {
-    if not @members.has(name) { larger_group_satisfies(@rule, passing, failing) }
-    if @members.position(name) is some(number) {
-      prove keeps_others(
-        votes_for(:yes, passing, @members),
-        votes_for(:yes, failing, @members),
-        number,
-      )
-      prove not ignores(passes, number)
-    }
-  }
-
-  prove every name in names {
-    if influence.is_exact { @matters(name) }
-  } by {
-    if @members.position(name) is some(number) { influence_matters(self, passes, number) }
-  }
-
-  prove passes is :settled(_) or @verdict() == :open by {
-    if passes is not :settled(_) {
-      prove @could_end_with(as_group(@in_favor)) and @could_end_with(as_group(@not_against))
-      needs_a_vote(passes, votes_for(:yes, as_group(@in_favor), @members))
-      all_votes_hold(passes, votes_for(:yes, as_group(@not_against), @members))
-    }
-  }
-
-  prove if @verdict() == :open { passes is not :settled(_) } by {
-    prove @could_end_with(as_group(@in_favor)) and @could_end_with(as_group(@not_against))
-  }
-
-  proof someone_has_a_say(passes, @members.size)
-  prove every number in influence.members { names.has(@members.key_at(number)) }
-
+  proof influence_is_mattering(self, passes, influence, names)
   if influence.is_exact { :exactly(names) } else { :at_most(names) }
 }

@@ -8,7 +8,7 @@ must only panic explicitly
 import ./engine/budget as budgets { Budget }
 import ./engine/fewest { are_enough, find_fewest, have_voted, is_floor, turnout }
 import ./engine/influence {
-  find_influence, has_influence, ignores, keeps_others, someone_has_a_say, tips,
+  Influence, find_influence, has_influence, ignores, keeps_others, someone_has_a_say, tips,
 }
 import ./engine/lone { is_lone, only }
 import ./engine/minimal { find_minimal_groups, is_minimal }
@@ -32,6 +32,7 @@ part sites
 part fewest_to_block
 part fewest_to_split
 part proofs/blocking
+part proofs/encoding
 part proofs/fewest_to_block
 part proofs/fewest_to_split
 part proofs/mattering

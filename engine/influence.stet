@@ -36,14 +36,18 @@ pub spec fn has_influence(formula: Formula, member: Int, count: Int) -> Bool {
   any votes: [Bool] { votes.size == count and tips(formula, member, votes) }
 }
 
+pub spec fn Influence.is_true_of(self, formula: Formula, count: Int) -> Bool {
+  (every member: Int { @members.has(member) or ignores(formula, member) })
+    and (every member in @members { mentions(formula, member) })
+    and (if formula is :settled(_) { @is_exact })
+    and if @is_exact {
+      every member in @members { has_influence(formula, member, count) }
+    }
+}
+
 pub fn find_influence(formula: Formula, count: Size, edit budget: Budget) -> Influence {
   proved require is_numbered_below(formula, count)
-  claim every member: Int { result.members.has(member) or ignores(formula, member) }
-  claim every member in result.members { mentions(formula, member) }
-  claim if formula is :settled(_) { result.is_exact }
-  claim if result.is_exact {
-    every member in result.members { has_influence(formula, member, count) }
-  }
+  claim result.is_true_of(formula, count)
 
   candidates = formula.members()
   proof ignores_unmentioned(formula)

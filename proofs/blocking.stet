@@ -27,18 +27,6 @@ proof fn same_group_same_votes(
   }
 }
 
-spec fn says_who_blocks(blocks: Formula, tally: Tally, numbered: Set<Text>) -> Bool {
-  tally.members.has_all(numbered)
-    and (every number: Int {
-      if mentions(blocks, number) { tally.is_waiting_for(number, numbered) }
-    })
-    and every group: Group {
-      if tally.could_end_with(group) {
-        holds(blocks, votes_for(:no, group, numbered)) == not satisfies(group, tally.rule)
-      }
-    }
-}
-
 proof fn blocks_either_way(
   tally: Tally,
   blocks: Formula,
@@ -47,7 +35,7 @@ proof fn blocks_either_way(
   spared: Text?,
   votes: [Bool],
 ) {
-  require says_who_blocks(blocks, tally, numbered) and votes.size == numbered.size
+  require says_who_wins(blocks, :no, tally, numbered) and votes.size == numbered.size
   require every number in 0..votes.size {
     votes[number] == (group.has(numbered.key_at(number)) and numbered.key_at(number) != spared)
   }
@@ -78,7 +66,7 @@ proof fn minimal_either_way(
   group: Group,
   votes: [Bool],
 ) {
-  require says_who_blocks(blocks, tally, numbered) and is_same_group(group, votes, numbered)
+  require says_who_wins(blocks, :no, tally, numbered) and is_same_group(group, votes, numbered)
   claim tally.is_minimal_blocker(group) == is_minimal(blocks, votes)
 
   if is_minimal(blocks, votes) {
@@ -106,7 +94,7 @@ proof fn minimal_either_way(
 
 // A member whom the formula doesn't mention is spare in any group.
 proof fn blockers_are_numbered(tally: Tally, blocks: Formula, numbered: Set<Text>, group: Group) {
-  require says_who_blocks(blocks, tally, numbered) and tally.is_minimal_blocker(group)
+  require says_who_wins(blocks, :no, tally, numbered) and tally.is_minimal_blocker(group)
   claim every name in group.keys() { numbered.has(name) }
 
   blocks_either_way(tally, blocks, numbered, group, none, votes_of(group, numbered))

@@ -2,20 +2,6 @@
 
 part of quorum
 
-proof fn settled_by_verdict(tally: Tally, blocks: Formula) {
-  require says_who_blocks(blocks, tally, tally.members)
-  claim (blocks is :settled(false)) == (tally.verdict() == :passed)
-  claim (blocks is :settled(true)) == (tally.verdict() == :failed)
-
-  spec worst = as_group(tally.in_favor)
-  spec best = as_group(tally.not_against)
-  prove tally.could_end_with(worst) and tally.could_end_with(best)
-  if blocks is not :settled(_) {
-    needs_a_vote(blocks, votes_for(:no, best, tally.members))
-    all_votes_hold(blocks, votes_for(:no, worst, tally.members))
-  }
-}
-
 proof fn turnout_is_in_group(group: Group, numbered: Set<Text>) {
   claim turnout(votes_of(group, numbered)) <= group.size()
 
@@ -30,7 +16,8 @@ proof fn floor_survives(
   sites: Sites?,
   floor: Int,
 ) {
-  require says_who_blocks(blocks, tally, tally.members) and numbering.are_of(tally.members, sites)
+  require says_who_wins(blocks, :no, tally, tally.members)
+    and numbering.are_of(tally.members, sites)
   require is_by_site(sites_block, blocks, numbering.numbers) and is_floor(floor, sites_block)
   claim tally.survives_below(floor, sites)
 
@@ -58,7 +45,8 @@ proof fn sites_are_waited_at(
   found: [Int],
   lost: Set<Text>,
 ) {
-  require says_who_blocks(blocks, tally, tally.members) and numbering.are_of(tally.members, sites)
+  require says_who_wins(blocks, :no, tally, tally.members)
+    and numbering.are_of(tally.members, sites)
   require is_by_site(sites_block, blocks, numbering.numbers) and are_enough(found, sites_block)
   require are_names_of(lost, found, numbering.names)
   claim every site in lost { tally.waits_at(site, sites) }
@@ -80,7 +68,8 @@ proof fn example_blocks(
   lost: Set<Text>,
   names: Set<Text>,
 ) {
-  require says_who_blocks(blocks, tally, tally.members) and numbering.are_of(tally.members, sites)
+  require says_who_wins(blocks, :no, tally, tally.members)
+    and numbering.are_of(tally.members, sites)
   require is_by_site(sites_block, blocks, numbering.numbers) and are_enough(found, sites_block)
   require are_names_of(lost, found, numbering.names)
   require every name: Text {
@@ -107,7 +96,8 @@ proof fn veto_is_lone(
   sites: Sites?,
   name: Text,
 ) {
-  require says_who_blocks(blocks, tally, tally.members) and numbering.are_of(tally.members, sites)
+  require says_who_wins(blocks, :no, tally, tally.members)
+    and numbering.are_of(tally.members, sites)
   require is_by_site(sites_block, blocks, numbering.numbers)
     and tally.is_minimal_blocker(alone(name))
   claim any site in 0..numbering.names.size { is_lone(sites_block, site, numbering.names.size) }
