@@ -68,55 +68,20 @@ pub fn Tally.blocking_groups(self, budget: Steps = default_budget) -> Blocking {
   whole = @formula_for(:no, @members)
   left = names_of(whole.members().keys(), @members)
   blocks = renumbered(whole, @members, left)
-  prove says_who_wins(blocks, :no, self, left)
   var work = Budget(budget)
   found = find_minimal_groups(blocks, left.size, edit work)
-  var groups = found.lone.map(number => names_of([number], left))
-    + found.others.map(votes => names_of_votes(votes, left))
-
-  spec votes = found.as_votes(left.size)
-  prove groups.size == votes.size
-  prove every at, group in groups { is_same_group(as_group(group), votes[at], left) }
-
-  // Each group that was found is a minimal blocker.
-  prove every at, group in groups { @is_minimal_blocker(as_group(group)) } by {
-    minimal_either_way(self, blocks, left, as_group(group), votes[at])
-  }
-
-  // And each minimal blocker was found, if the search finished.
-  prove every group: Group {
-    if found.is_complete and @is_minimal_blocker(group) {
-      any each in groups { as_group(each) == group }
-    }
-  } by {
-    if @is_minimal_blocker(group) {
-      blockers_are_numbered(self, blocks, left, group)
-      minimal_either_way(self, blocks, left, group, votes_of(group, left))
-    }
-  }
-
-  // Even if it didn't, those of one member were found before any other.
-  prove every name: Text {
-    if not groups.is_empty() and @is_minimal_blocker(alone(name)) {
-      any each in groups { as_group(each) == alone(name) }
-    }
-  } by {
-    prove alone(name).keys().has(name)
-    if @is_minimal_blocker(alone(name)) { blockers_are_numbered(self, blocks, left, alone(name)) }
-    if left.position(name) is some(number) {
-      minimal_either_way(self, blocks, left, alone(name), only(number, left.size))
-    }
-  }
-
-  // No two have the same members, before the sort or after it.
-  prove every i in 0..groups.size, j in 0..i { as_group(groups[i]) != as_group(groups[j]) } by {
-    same_group_same_votes(as_group(groups[i]), votes[i], as_group(groups[j]), votes[j], left)
-  }
-
-  spec unsorted = groups
-  groups.sort_by(group => group.size)
-  proof permutation_distinct(groups, unsorted, group => as_group(group))
+  var groups = names_of_groups(found, left)
+  proof minimal_groups_are_blockers(self, blocks, left, found, groups)
+  sort_by_size(edit groups)
   if found.is_complete { :complete(groups) } else { :unfinished(groups) }
+}
+
+fn sort_by_size(edit groups: List<Set<Text>>) {
+  proved require groups.all_distinct(group => as_group(group))
+  claim is_permutation(groups, old groups) and is_in_order(groups)
+
+  groups.sort_by(group => group.size)
+  proof permutation_distinct(groups, old groups, group => as_group(group))
 }
 
 // Whether every group that satisfies the rule has a member of this one, other than one who may be

@@ -38,6 +38,20 @@ fn names_of_votes(votes: [Bool], numbered: Set<Text>) -> Set<Text> {
   names
 }
 
+spec fn are_same_groups(groups: [Set<Text>], votes: [[Bool]], numbered: Set<Text>) -> Bool {
+  groups.size == votes.size
+    and every at, group in groups { is_same_group(as_group(group), votes[at], numbered) }
+}
+
+fn names_of_groups(found: MinimalGroups, numbered: Set<Text>) -> List<Set<Text>> {
+  proved require every number in found.lone { 0 <= number < numbered.size }
+  proved require every votes in found.others { votes.size == numbered.size }
+  claim are_same_groups(result, found.as_votes(numbered.size), numbered)
+
+  found.lone.map(number => names_of([number], numbered))
+    + found.others.map(votes => names_of_votes(votes, numbered))
+}
+
 // Puts some of a rule's members in the order that they first appear in it.
 fn Rule.in_order(self, names: Set<Text>) -> Set<Text> {
   claim names.has_all(result)

@@ -11,7 +11,7 @@ import ./engine/influence {
   Influence, find_influence, has_influence, ignores, keeps_others, someone_has_a_say, tips,
 }
 import ./engine/lone { is_lone, only }
-import ./engine/minimal { find_minimal_groups, is_minimal }
+import ./engine/minimal { MinimalGroups, find_minimal_groups, is_minimal }
 import ./engine/implication { are_votes_of, compare }
 import ./engine/regroup { by_site, is_by_site, mentions_site, spread }
 import ./engine/split { Pair, find_fewest_shared }

@@ -26,6 +26,25 @@ pub spec fn MinimalGroups.as_votes(self, count: Int) -> [[Bool]] {
   @lone.map(member => only(member, count)) + @others.map(votes => votes[..])
 }
 
+// Whether these are minimal groups, each listed once. A complete list has them all, and any other
+// that isn't empty has those of one member.
+pub spec fn MinimalGroups.are_true_of(self, formula: Formula, count: Int) -> Bool {
+  all = @as_votes(count)
+  all.all_distinct(votes => votes)
+    and (every member in @lone { 0 <= member < count })
+    and (every votes in all { votes.size == count and is_minimal(formula, votes) })
+    and (if @is_complete {
+      every votes: [Bool] {
+        if votes.size == count and is_minimal(formula, votes) { all.has(votes) }
+      }
+    })
+    and if not all.is_empty() {
+      every member in 0..count {
+        if is_minimal(formula, only(member, count)) { all.has(only(member, count)) }
+      }
+    }
+}
+
 pub spec fn is_minimal(formula: Formula, votes: [Bool]) -> Bool {
   holds(formula, votes) and every member in 0..votes.size {
     if votes[member] { not holds(formula, votes.with_item_at(member, false)) }
@@ -40,22 +59,7 @@ spec fn includes(votes: [Bool], chosen: [Bool]) -> Bool {
 
 pub fn find_minimal_groups(formula: Formula, count: Size, edit budget: Budget) -> MinimalGroups {
   proved require is_numbered_below(formula, count) and count <= Size.max_items()
-
-  spec all = result.as_votes(count)
-  claim every member in result.lone { 0 <= member < count }
-  claim every votes in all { votes.size == count and is_minimal(formula, votes) }
-  claim all.all_distinct(votes => votes)
-  claim if result.is_complete {
-    every votes: [Bool] {
-      if votes.size == count and is_minimal(formula, votes) { all.has(votes) }
-    }
-  }
-
-  claim if not all.is_empty() {
-    every member in 0..count {
-      if is_minimal(formula, only(member, count)) { all.has(only(member, count)) }
-    }
-  }
+  claim result.are_true_of(formula, count)
 
   if not budget.allows_passes([formula.size()]) {
     return MinimalGroups { lone: [], others: [], is_complete: false }

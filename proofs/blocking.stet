@@ -104,3 +104,55 @@ proof fn blockers_are_numbered(tally: Tally, blocks: Formula, numbered: Set<Text
     }
   }
 }
+
+// What the search says of the formula's minimal groups is true of the vote's blocking groups.
+proof fn minimal_groups_are_blockers(
+  tally: Tally,
+  blocks: Formula,
+  left: Set<Text>,
+  found: MinimalGroups,
+  groups: [Set<Text>],
+) {
+  spec votes = found.as_votes(left.size)
+
+  require says_who_wins(blocks, :no, tally, left) and found.are_true_of(blocks, left.size)
+  require are_same_groups(groups, votes, left)
+
+  // Each group that was found is a minimal blocker.
+  claim every at, group in groups { tally.is_minimal_blocker(as_group(group)) } by {
+    minimal_either_way(tally, blocks, left, as_group(group), votes[at])
+  }
+
+  // And each minimal blocker was found, if the search finished.
+  claim every group: Group {
+    if found.is_complete and tally.is_minimal_blocker(group) {
+      any each in groups { as_group(each) == group }
+    }
+  } by {
+    if tally.is_minimal_blocker(group) {
+      blockers_are_numbered(tally, blocks, left, group)
+      minimal_either_way(tally, blocks, left, group, votes_of(group, left))
+    }
+  }
+
+  // Even if it didn't, those of one member were found before any other.
+  claim every name: Text {
+    if not groups.is_empty() and tally.is_minimal_blocker(alone(name)) {
+      any each in groups { as_group(each) == alone(name) }
+    }
+  } by {
+    prove alone(name).keys().has(name)
+    if tally.is_minimal_blocker(alone(name)) {
+      blockers_are_numbered(tally, blocks, left, alone(name))
+    }
+
+    if left.position(name) is some(number) {
+      minimal_either_way(tally, blocks, left, alone(name), only(number, left.size))
+    }
+  }
+
+  // No two have the same members.
+  claim every i in 0..groups.size, j in 0..i { as_group(groups[i]) != as_group(groups[j]) } by {
+    same_group_same_votes(as_group(groups[i]), votes[i], as_group(groups[j]), votes[j], left)
+  }
+}
