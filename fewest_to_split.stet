@@ -67,11 +67,52 @@ pub fn fewest_to_split(
   numbered = first.members().union(second.members())
   numbering = number_sites(numbered, sites)
 
-  // This has a budget of its own, so that the answer never says less than it does.
-  overlap = check_overlap(first, second, budget)
-  if overlap is :disjoint(one, other) {
-    return :exactly(0, Split { first: one, second: other, shared: Set(), sites: Set() })
+  // This gets the whole budget, so that it says just what it would if it were asked directly.
+  known_floor = match check_overlap(first, second, budget) {
+    :disjoint(one, other) =>
+      return :exactly(0, Split { first: one, second: other, shared: Set(), sites: Set() })
+    :always => {
+      proof overlap_is_always_shared(first, second, sites)
+      1
+    }
+    :unfinished => 0
   }
+
+  var work = Budget(budget)
+  found = find_groups(first, second, numbered, numbering, proof_only(sites), known_floor, edit work)
+  one = first.trimmed(found.one, edit work)
+  other = second.trimmed(found.other, edit work)
+  (number, example) = count_split(one, other, numbered, numbering, sites)
+  proof example_meets_floor(found.floor, number, example, first, second, sites)
+  if number <= found.floor {
+    :exactly(number, example)
+  } else {
+    :between(found.floor, number, example)
+  }
+}
+
+// A group that satisfies each rule, and the least that any two such groups can share.
+data FoundGroups { floor: Int, one: Set<Text>, other: Set<Text> }
+
+// Searches for the two groups that share the least, starting from a floor that's already known.
+fn find_groups(
+  first: Rule,
+  second: Rule,
+  numbered: Set<Text>,
+  numbering: SiteNumbers,
+  sites: ProofOnly<Sites?>,
+  known_floor: Int,
+  edit budget: Budget,
+) -> FoundGroups {
+  proved require every name: Text {
+    if appears_in(name, first) or appears_in(name, second) { numbered.has(name) }
+  }
+
+  proved require numbering.are_of(numbered, sites)
+  proved require known_floor >= 0 and always_share(known_floor, first, second, sites)
+  claim result.floor >= known_floor and always_share(result.floor, first, second, sites)
+  claim satisfies(as_group(result.one), first) and satisfies(as_group(result.other), second)
+  claim numbered.has_all(result.one)
 
   pair = Pair {
     first: Tally(first).formula_for(:yes, numbered),
@@ -79,37 +120,41 @@ pub fn fewest_to_split(
   }
 
   proof encodes_a_rule(pair.first, first, numbered)
-  var work = Budget(budget)
-  found = find_fewest_shared(pair, numbering.numbers, Int(overlap is :always), edit work)
+  found = find_fewest_shared(pair, numbering.numbers, known_floor, edit budget)
   prove always_share(found.floor, first, second, sites) by {
-    if found.floor > Int(overlap is :always) {
+    if found.floor > known_floor {
       floor_is_always_shared(found.floor, pair, first, second, numbered, numbering, sites)
-    } else if overlap is :always {
-      overlap_is_always_shared(first, second, sites)
     }
   }
 
-  backers = names_of(found.example.one, numbered)
-  others = names_of(found.example.other, numbered)
-  prove have_voted(found.example.one, votes_for(:yes, as_group(backers), numbered))
-  prove have_voted(found.example.other, votes_for(:yes, as_group(others), numbered))
-  one = first.trimmed(first.in_order(backers), edit work)
-  other = second.trimmed(second.in_order(others), edit work)
+  one = names_of(found.example.one, numbered)
+  other = names_of(found.example.other, numbered)
+  prove have_voted(found.example.one, votes_for(:yes, as_group(one), numbered))
+  prove have_voted(found.example.other, votes_for(:yes, as_group(other), numbered))
+  FoundGroups { floor: found.floor, one: first.in_order(one), other: second.in_order(other) }
+}
+
+// Counts what two groups share, in members or sites, and makes an example of them.
+fn count_split(
+  take one: Set<Text>,
+  take other: Set<Text>,
+  numbered: Set<Text>,
+  numbering: SiteNumbers,
+  sites: Sites?,
+) -> (Int, Split) {
+  proved require numbering.are_of(numbered, sites) and numbered.has_all(one)
+  claim identical(result.1.first, old one) and identical(result.1.second, old other)
+  claim every name: Text {
+    result.1.shared.has(name) == ((old one).has(name) and (old other).has(name))
+  }
+
+  claim is_counted(result.0, result.1.shared, result.1.sites, sites)
+
   shared = one.intersection(other)
   lost = numbering.sites_of(shared, numbered, proof_only(sites))
-
   prove are_within(as_group(shared), as_group(lost), sites)
-  prove are_within(as_group(one).intersection(as_group(other)), as_group(lost), sites)
-  example = Split {
-    first: one,
-    second: other,
-    shared,
-    sites: if sites is none { Set() } else { lost },
-  }
-
-  if lost.size <= found.floor {
-    :exactly(lost.size, example)
-  } else {
-    :between(found.floor, lost.size, example)
-  }
+  (
+    lost.size,
+    Split { first: one, second: other, shared, sites: if sites is none { Set() } else { lost } },
+  )
 }

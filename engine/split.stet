@@ -67,23 +67,24 @@ pub spec fn Pair.has_floor(self, floor: Int, barred: Set<Int>, site_numbers: [In
 pub fn find_fewest_shared(
   pair: Pair,
   site_numbers: [Int],
-  known: Int,
+  known_floor: Int,
   edit budget: Budget,
 ) -> FewestShared {
-  proved require pair.is_sited(site_numbers) and pair.first is not :settled(_) and known >= 0
+  proved require pair.is_sited(site_numbers) and pair.first is not :settled(_) and known_floor >= 0
   claim pair.is_won_by(result.example)
-  claim result.floor == known
-    or (result.floor > known and pair.has_floor(result.floor, Set(), site_numbers))
+  claim result.floor == known_floor
+    or (result.floor > known_floor and pair.has_floor(result.floor, Set(), site_numbers))
 
   needed = find_fewest(pair.sites_needed(site_numbers), proof_only(site_numbers.size), edit budget)
   example = pair.groups_around(Set.of(needed.example), site_numbers, edit budget)
-  start = max(needed.floor, known)
+  start = max(needed.floor, known_floor)
 
   // Each search that finds nothing raises the floor, so the first split that's found is the best.
   size = example.count_shared(site_numbers)
   for floor in start..size {
     // The floor is the caller's, or one that the weights or a search have shown.
-    invariant floor == known or (floor > known and pair.has_floor(floor, Set(), site_numbers))
+    invariant floor == known_floor
+      or (floor > known_floor and pair.has_floor(floor, Set(), site_numbers))
 
     found = search(pair, floor, Set(), site_numbers, edit budget) catch _ {
       return FewestShared { floor, example }

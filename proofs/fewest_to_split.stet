@@ -69,3 +69,19 @@ proof fn floor_is_always_shared(
     turnout_is_in_group(lost, numbering.names)
   }
 }
+
+// A real example never shares less than a floor.
+proof fn example_meets_floor(
+  floor: Int,
+  number: Int,
+  example: Split,
+  first: Rule,
+  second: Rule,
+  sites: Sites?,
+) {
+  require always_share(floor, first, second, sites) and example.shows(number, first, second, sites)
+  claim number >= floor
+
+  spec lost = as_group(if sites is none { example.shared } else { example.sites })
+  prove are_within(as_group(example.first).intersection(as_group(example.second)), lost, sites)
+}
