@@ -1,6 +1,7 @@
 // Tests of what's private to the package, and helpers that need to see it. Each public call's tests
 // are in tests/, in the files whose names start with its own.
 import random
+import ./engine/implication { compare_by_search, compare_by_shortcut }
 
 test "what's left of a vote is encoded for each side" {
   var tally = Tally(at_least(3, members(["a", "b", "c", "d", "e"])))
@@ -44,4 +45,28 @@ pub fn Order.of(edit self, rule: Rule) -> Rule fails RuleError {
   var mixed = parts.map(part => @of(part.rule).weighing(part.weight))
   @rng.shuffle(edit mixed)
   weighted(need, mixed)
+}
+
+// The two formulas that `check_overlap` compares, and the members that they number.
+fn overlap_formulas(first: Rule, second: Rule) -> (Formula, Formula, Set<Text>) {
+  numbered = first.members().union(second.members())
+  (Tally(first).formula_for(:yes, numbered), Tally(second).formula_for(:no, numbered), numbered)
+}
+
+// Whether `check_overlap` gets past its shortcuts. A test that's meant for the search expects this,
+// so that it fails when a new shortcut takes its rules over.
+pub fn reaches_search(first: Rule, second: Rule) -> Bool {
+  (passes, blocks, numbered) = overlap_formulas(first, second)
+  compare_by_shortcut(passes, blocks, proof_only(numbered.size), Budget(default_budget)) is none
+}
+
+// What the search alone makes of two rules, even if a shortcut would settle them. The groups aren't
+// trimmed.
+pub fn overlap_by_search(first: Rule, second: Rule, budget: Steps = default_budget) -> Overlap {
+  (passes, blocks, numbered) = overlap_formulas(first, second)
+  var work = Budget(budget)
+  finding = compare_by_search(passes, blocks, edit work) catch _ { return :unfinished }
+  :refuted(voters) = finding else return :always
+  one = names_of(voters, numbered)
+  :disjoint(one, second.members().difference(one))
 }

@@ -1,6 +1,9 @@
 // Runs each call on the largest weights, the deepest nesting and a very large cluster.
-import quorum { Rule, Tally, check_overlap, fewest_to_split, majority, member, weighted }
-import ./helpers/samples { nodes, wrapped }
+import quorum {
+  Rule, Tally, check_overlap, fewest_to_split, majority, member, overlap_by_search, reaches_search,
+  weighted,
+}
+import ./helpers/samples { federation, nodes, wrapped }
 
 test "weights that add up to the largest Int don't overflow" {
   most = Int.max_value()
@@ -9,6 +12,8 @@ test "weights that add up to the largest Int don't overflow" {
   rule = weighted(need, parts)
   expect (check_overlap(rule, rule) is :always) == (need > most / 2)
   expect (check_overlap(rule, weighted(1, parts)) is :always) == (need == most)
+  expect (overlap_by_search(rule, rule) is :always) == (need > most / 2)
+  expect (overlap_by_search(rule, weighted(1, parts)) is :always) == (need == most)
   expect rule.blocking_groups() is :complete([_, ..])
   to_block = if need > most / 2 + 1 { 1 } else if need > 1 { 2 } else { 3 }
   expect rule.fewest_to_block() is :exactly(blockers, _) and blockers == to_block
@@ -48,6 +53,8 @@ test "the deepest rule fits on the stack in every call" {
   var tally = Tally(rule)
   expect check_overlap(rule, rule) == :always
   expect check_overlap(rule, member("node0")) is :disjoint(_, _)
+  expect overlap_by_search(rule, rule) == :always
+  expect overlap_by_search(rule, member("node0")) is :disjoint(_, _)
   expect rule.blocking_groups(budget: 1_000_000) is :unfinished(_)
   expect tally.who_matters(budget: 1_000_000) is :at_most(_)
   expect rule.fewest_to_block() is :exactly(1, _)
@@ -67,18 +74,19 @@ test "a hundred thousand members get a verdict, and searches stop at their budge
   for at in 0..50_000 { tally.record("node{at}", :yes) }
   expect tally.verdict() == :open
   expect tally.who_matters() == :exactly(majority(nodes(50_000, 100_000)).members())
-  expect check_overlap(rule, rule) == :always
+  expect check_overlap(rule, rule) == :always and overlap_by_search(rule, rule) == :always
   expect rule.blocking_groups(budget: 1_000_000) == :unfinished([])
   tally.record("node99999", :yes)
   expect tally.verdict() == :passed
 }
 
-test "the default budget finds a split among a thousand members" {
-  :disjoint(one, other) = check_overlap(majority(nodes(0, 1_001)), majority(nodes(0, 1_003))) else {
-    panic("adding two members at once allows a split")
+test "the default budget finds a split among a thousand members, even by a search" {
+  before = majority(nodes(0, 1_001))
+  after = majority(nodes(0, 1_003))
+  for overlap in [check_overlap(before, after), overlap_by_search(before, after)] {
+    :disjoint(one, other) = overlap else panic("adding two members at once allows a split")
+    expect one.size == 501 and other.size == 502 and not one.has_any(other)
   }
-
-  expect one.size == 501 and other.size == 502 and not one.has_any(other)
 }
 
 test "a hundred thousand members can be asked for the verdict after every reply" {
@@ -107,8 +115,17 @@ test "half of a hundred thousand replies can be taken back, with the verdict aft
 }
 
 test "the default budget limits the work when a wide rule is compared with a deep one" {
-  deep = wrapped(member("last"), quorum.max_nesting - 1)
-  wide = quorum.all_of(nodes(0, 2_000) + [deep])
-  expect check_overlap(wide, quorum.any_of([deep, member("other")])) is :disjoint(_, _)
+  // With one member at the bottom, the wide rule is a single group, and a shortcut settles it.
+  is_searched = each(true, false)
+  deep = if is_searched {
+    wrapped(federation(2, 3), quorum.max_nesting - 3)
+  } else {
+    wrapped(member("last"), quorum.max_nesting - 1)
+  }
+
+  wide = quorum.all_of(nodes(0, 2_000, "wide") + [deep])
+  either = quorum.any_of([deep, member("other")])
+  expect reaches_search(wide, either) == is_searched and reaches_search(wide, deep) == is_searched
+  expect check_overlap(wide, either) is :disjoint(_, _)
   expect check_overlap(wide, deep) == :always
 }

@@ -1,9 +1,9 @@
 // Large rules of very different shapes over the same members, for test/work.sh.
 import quorum {
   Rule, RuleError, Sites, Tally, all_of, any_of, check_overlap, fewest_to_split, majority, member,
-  weighted,
+  overlap_by_search, reaches_search, weighted,
 }
-import ./helpers/samples { any_whole, columns, federation, nodes, sites_by, staked }
+import ./helpers/samples { any_whole, columns, federation, node, nodes, sites_by, staked }
 
 pub type Shape = wide | wrapped | chain | ladder | pairs | overruled | stakes | federated | grid
 
@@ -40,10 +40,13 @@ fn nest(others_at: fn(Int) -> List<Rule>) -> Rule fails RuleError {
   rule
 }
 
-pub type Job = overlap(Shape) | who_matters | blocking_groups | vote(quorum.Reply)
+// A shortcut settles about half of the pairs of shapes, so `search` gives each to the search as
+// well.
+pub type Job = overlap(Shape) | search(Shape) | who_matters | blocking_groups | vote(quorum.Reply)
 
 pub fn jobs() -> List<Job> {
   Shape.all.map(other => Job.overlap(other))
+    + Shape.all.map(other => Job.search(other))
     + [:who_matters, :blocking_groups, :vote(:yes), :vote(:no)]
 }
 
@@ -51,6 +54,7 @@ pub fn run(job: Job, shape: Shape, budget: quorum.Steps) {
   rule = shape.rule()
   match job {
     :overlap(other) => _ = check_overlap(rule, other.rule(), budget)
+    :search(other) => _ = overlap_by_search(rule, other.rule(), budget)
     :who_matters => _ = Tally(rule).who_matters(budget)
     :blocking_groups => _ = rule.blocking_groups(budget)
     :vote(reply) => {
@@ -100,9 +104,9 @@ pub fn ask_fewest_to_split(shape: Shape, other: Shape, has_sites: Bool, budget: 
 }
 
 // Nests a rule as deep as it can go, under levels that each need it and a chair.
-fn buried(take rule: Rule) -> Rule fails RuleError {
+fn buried(take rule: Rule, chairs: Str = "chair") -> Rule fails RuleError {
   for level in 2..quorum.max_nesting {
-    rule = weighted(2, [rule.weighing(1), member("chair{level}").weighing(1)])
+    rule = weighted(2, [rule.weighing(1), node(level, chairs).weighing(1)])
   }
 
   rule
@@ -120,7 +124,12 @@ pub fn list_buried_vetoes(is_repeated: Bool, budget: quorum.Steps) {
 pub fn compare_buried_parts(is_shared: Bool, budget: quorum.Steps) {
   from = if is_shared { 3 * 4_999 } else { 3 * 5_000 }
   others = List.filled_by(5_000, at => majority(nodes(from + 3 * at, from + 3 * at + 3)))
-  overlap = check_overlap(buried(federation(5_000, 5_000)), buried(all_of(others)), budget)
+
+  // If the rules had a chair in common, that would settle it whatever else they shared.
+  first = buried(federation(5_000, 5_000))
+  second = buried(all_of(others), chairs: "president")
+  overlap = check_overlap(first, second, budget)
+  if not is_shared and not reaches_search(first, second) { panic("this is meant for the search") }
   if is_shared and overlap is not :always { panic("both require the last organization") }
 }
 
