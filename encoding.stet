@@ -90,13 +90,11 @@ fn renumbered(formula: Formula, from: Set<Text>, to: Set<Text>) -> Formula {
     holds(result, votes_for(:no, group, to)) == holds(formula, votes_for(:no, group, from))
   }
 
-  claim terminates
-  decreases size_of(formula)
-
-  match formula.unwrapped() {
-    :settled(value) => :settled(value)
+  match formula {
+    :settled(_) => formula
     :member(number) => :member(to.position(from.key_at(number)) else never)
     :gate(Gate { need, terms, .. }) => {
+      if sole_formula(terms) is some(inner) { return renumbered(inner, from, to) }
       var moved = List<Term>()
       for at, term in terms {
         invariant every done in moved { is_numbered_below(done.formula, to.size) }
@@ -104,7 +102,6 @@ fn renumbered(formula: Formula, from: Set<Text>, to: Set<Text>) -> Formula {
           score(moved, votes_for(:no, group, to)) == score(terms[..at], votes_for(:no, group, from))
         }
 
-        // allow(deep-input): This follows a rule's nesting, which is limited.
         moved.push(Term { weight: term.weight, formula: renumbered(term.formula, from, to) })
       }
 

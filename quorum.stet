@@ -17,7 +17,7 @@ import ./engine/regroup { by_site, is_by_site, mentions_site, spread }
 import ./engine/split { Pair, find_fewest_shared }
 import ./engine/formula {
   Formula, Gate, Term, all_votes_hold, gate, has_vote, holds, implies, is_numbered_below, mentions,
-  more_votes_hold, needs_a_vote, score, size_of, weight_of,
+  more_votes_hold, needs_a_vote, score, sole_formula, weight_of,
 }
 
 part tally

@@ -119,6 +119,11 @@ pub fn gate(need: Int, take terms: List<Term>) -> Formula {
     }
   }
 
+  claim if 1 <= need <= weight_of(old terms)
+      and every term in old terms { term.formula is not :settled(_) } {
+    result is not :settled(_)
+  }
+
   var won = 0, undecided = 0
   for at, term in terms {
     invariant won

@@ -29,12 +29,13 @@ test "the first of the heaviest terms is decided first" {
 
 test "a term is required just when the others weigh too little without it" {
   terms = [term(5, two_of_three()), term(3, :member(3)), term(4, :member(4))]
-  expect gate(7, terms) is :gate(loose) and loose.required_terms().is_empty()
-  expect gate(8, terms) is :gate(tight) and tight.required_terms() == [terms[0]]
+  expect gate(7, terms) is :gate(loose) and loose.required_weight() == 6
+  expect gate(8, terms) is :gate(tight) and tight.required_weight() == 5
 }
 
-test "gates of one term are taken away, down to the first that has more" {
-  expect gate(1, [term(2, gate(1, [term(1, two_of_three())]))]).unwrapped() == two_of_three()
+test "only a lone term can stand in for its gate" {
+  expect sole_formula([term(2, two_of_three())]) == two_of_three()
+  expect sole_formula([term(1, :member(0)), term(1, :member(1))]) is none
 }
 
 test "a need is rounded up to whole terms" {

@@ -14,21 +14,12 @@ pub fn total_weight(terms: [Term]) -> Int {
 // Whether any one of its terms is enough.
 pub fn Gate.takes_any(self) -> Bool { @terms.all(term => term.weight >= @need) }
 
-// The terms that it can't hold without.
-pub fn Gate.required_terms(self) -> List<Term> {
-  claim every term in result { @terms.has(term) and weight_of(@terms) - term.weight < @need }
+// A term is required just when it weighs at least this, since the others then weigh too little.
+pub fn Gate.required_weight(self) -> Int { total_weight(@terms) - @need + 1 }
 
-  can_lose = total_weight(@terms) - @need
-  @terms.filter(term => term.weight > can_lose)
-}
-
-// A gate of one term is just that term, so this takes away any such gates at the top.
-pub fn Formula.unwrapped(self) -> read Formula {
-  claim every votes: [Bool] { holds(result, votes) == holds(self, votes) }
-  claim every member: Int { mentions(result, member) == mentions(self, member) }
-  claim (result is :settled(_)) == (self is :settled(_)) and size_of(result) <= size_of(self)
-
-  if self is :gate(Gate { terms: [only], .. }) { only.formula.unwrapped() } else { self }
+// A gate of one term is just that term. This gives its formula, to use in place of the gate.
+pub fn sole_formula(terms: [Term]) -> read Formula? {
+  if terms is [only] { only.formula } else { none }
 }
 
 // Counts terms in place of weight, in each gate whose terms all weigh the same. A need of 5 from

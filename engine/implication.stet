@@ -4,7 +4,7 @@ import ./budget { Budget, OutOfBudget }
 import ./fewest { members_are_enough }
 import ./formula {
   Formula, Gate, Term, evened, has_vote, holds, implies, is_numbered_below, mentions,
-  more_votes_hold, score, size_of, weight_of,
+  more_votes_hold, score, sole_formula, weight_of,
 }
 import ./lone { vetoes_of }
 import ./sparing { take_sparingly }

@@ -2,7 +2,8 @@
 // searches, `site_numbers` has the number of each member's site.
 
 import ./formula {
-  Formula, Gate, Term, gate, has_vote, holds, is_numbered_below, mentions, score, weight_of,
+  Formula, Gate, Term, gate, has_vote, holds, is_numbered_below, mentions, score, sole_formula,
+  weight_of,
 }
 
 // The members' votes, when each votes as its site does.
@@ -53,7 +54,8 @@ pub fn by_site(formula: Formula, site_numbers: [Int]) -> Formula {
       }
 
       moved.sort_by(term => term.formula.first_member() else -1)
-      gate(need, merged(moved)).unwrapped()
+      kept = merged(moved)
+      sole_formula(kept) else gate(need, kept)
     }
   }
 }

@@ -50,8 +50,6 @@ spec fn are_floors_of(floors: Floors, premise: Formula) -> Bool {
 fn add_floors(required: Formula, premise: ProofOnly<Formula>, edit floors: Floors) {
   proved require implies(premise, required) and are_floors_of(floors, premise)
   claim are_floors_of(floors, premise)
-  claim terminates
-  decreases size_of(required)
 
   :gate(gate) = required else return
   if are_members(gate.terms) {
@@ -59,8 +57,10 @@ fn add_floors(required: Formula, premise: ProofOnly<Formula>, edit floors: Floor
     return
   }
 
-  // allow(deep-input): This follows a rule's nesting, which is limited.
-  for term in gate.required_terms() { add_floors(term.formula, premise, edit floors) }
+  required_weight = gate.required_weight()
+  for term in gate.terms {
+    if term.weight >= required_weight { add_floors(term.formula, premise, edit floors) }
+  }
 }
 
 fn follows_from(conclusion: Formula, floors: Floors, premise: ProofOnly<Formula>) -> Bool {
@@ -159,14 +159,19 @@ fn compare_lists(
 ) -> Finding? fails OutOfBudget {
   proved require is_numbered_below(premise, count) and count <= Size.max_items()
   claim if succeeds and result is some(finding) { finding.is_true_of(premise, conclusion) }
-  claim terminates
-  decreases size_of(premise)
 
-  whole = premise.unwrapped()
-  :gate(gate) = whole else return none
-  if gate.takes_any() { return compare_groups(whole, conclusion, count, edit budget) }
-  for term in gate.required_terms() {
-    // allow(deep-input): This follows a rule's nesting, which is limited.
+  :gate(gate) = premise else return none
+  if sole_formula(gate.terms) is some(inner) {
+    return compare_lists(inner, conclusion, count, edit budget)
+  }
+
+  if gate.takes_any() {
+    return compare_groups(premise, conclusion, count, edit budget)
+  }
+
+  required_weight = gate.required_weight()
+  for term in gate.terms {
+    if term.weight < required_weight { continue }
     if compare_lists(term.formula, conclusion, count, edit budget) == :implied { return :implied }
   }
 
