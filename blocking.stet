@@ -81,7 +81,6 @@ fn sort_by_size(edit groups: List<Set<Text>>) {
   claim is_permutation(groups, old groups) and is_in_order(groups)
 
   groups.sort_by(group => group.size)
-  proof permutation_distinct(groups, old groups, group => as_group(group))
 }
 
 // Whether every group that satisfies the rule has a member of this one, other than one who may be

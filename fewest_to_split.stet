@@ -152,7 +152,6 @@ fn count_split(
 
   shared = one.intersection(other)
   lost = numbering.sites_of(shared, numbered, proof_only(sites))
-  prove are_within(as_group(shared), as_group(lost), sites)
   (
     lost.size,
     Split { first: one, second: other, shared, sites: if sites is none { Set() } else { lost } },

@@ -68,8 +68,6 @@ pub fn count_to_reach(need: Int, terms: [Term]) -> Int {
 
   var missing = need
   for at, term in terms {
-    invariant missing == need - weight_of(terms[..at])
-
     if missing <= 0 { return at }
     missing -= term.weight
   }

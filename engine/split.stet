@@ -217,7 +217,7 @@ fn Pair.sites_needed(self, site_numbers: [Int]) -> Formula {
   // It isn't out of reach, since both groups can be everyone.
   spec everyone = site_numbers.map(_ => true)
   proof holds_for_everyone(@first, everyone)
-  proof holds_for_everyone(@second, everyone)
+  proof holds_for_everyone(@second, everyone)  // That goes for the second group too.
   by_site(shared, site_numbers)
 }
 

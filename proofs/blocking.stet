@@ -142,10 +142,6 @@ proof fn minimal_groups_are_blockers(
     }
   } by {
     prove alone(name).keys().has(name)
-    if tally.is_minimal_blocker(alone(name)) {
-      blockers_are_numbered(tally, blocks, left, alone(name))
-    }
-
     if left.position(name) is some(number) {
       minimal_either_way(tally, blocks, left, alone(name), only(number, left.size))
     }

@@ -81,7 +81,4 @@ proof fn example_meets_floor(
 ) {
   require always_share(floor, first, second, sites) and example.shows(number, first, second, sites)
   claim number >= floor
-
-  spec lost = as_group(if sites is none { example.shared } else { example.sites })
-  prove are_within(as_group(example.first).intersection(as_group(example.second)), lost, sites)
 }

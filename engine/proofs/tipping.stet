@@ -115,7 +115,7 @@ proof fn trades_with_lightest(terms: [Term], at: Int, need: Int, votes: [Bool]) 
 
     // With the lightest in this term's place, the gate is short by no more than this term's weight.
     spec traded = with_votes_for(terms[0].formula, all_votes(votes.size, true), dropped)
-    prove is_tie_for(terms[at], need, terms, traded)
+    prove is_tie_for(terms[at], need, terms, traded)  // So this term can tip it.
   }
 }
 
